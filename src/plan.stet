@@ -1,0 +1,100 @@
+// Reads a floor plan: the floor's size, and the racks and zones on it, in grid cells.
+
+// At the smallest scale, a floor of this many cells makes a picture 16,000 pixels across.
+const max_side = 2000
+pub type Cells = Int where 0 <= it <= max_side
+
+pub data Area { x: Cells, y: Cells, width: Cells, height: Cells }
+pub data Place { name: Text, area: Area }
+
+pub type Plan {
+  pub readonly width: Cells,
+  pub readonly height: Cells,
+  pub readonly racks: List<Area> = [],
+  pub readonly zones: List<Place> = [],
+  indexes: Map<Text, Size> = Map(),
+}
+
+pub table Mistake | message: Str {
+  no_floor        | "a plan begins with `floor WIDTH HEIGHT`, each from 1 to 2000"
+  no_zones        | "the plan has no zones"
+  not_utf8        | "the line isn't UTF-8"
+  unknown_line    | "expected `zone NAME X Y WIDTH HEIGHT` or `rack X Y WIDTH HEIGHT`"
+  off_the_floor   | "expected whole numbers that cover at least one cell, all on the floor"
+  repeated_name   | "an earlier zone has this name"
+  overlap         | "this zone overlaps an earlier one"
+}
+
+pub data InvalidPlan { line_number: Int, mistake: Mistake }
+
+pub fn parse(lines: [List<u8>]) -> Plan {
+  var plan: Plan? = none
+  for index, line in lines {
+    add_line(edit plan, line) catch mistake { fail InvalidPlan { line_number: index + 1, mistake } }
+  }
+
+  last_line = max(lines.size, 1)
+  whole = take plan else fail InvalidPlan { line_number: last_line, mistake: :no_floor }
+  if whole.zones.is_empty() {
+    fail InvalidPlan { line_number: last_line, mistake: :no_zones }
+  }
+
+  whole
+}
+
+// The zone's position in `zones`.
+pub fn Plan.find_zone(self, name: Str) -> Size? { @indexes.get(name) }
+
+fn add_line(edit plan: Plan?, line: [u8]) {
+  text = line.utf8() else fail Mistake.not_utf8
+  words = text.words().list()
+  if words.is_empty() or words[0].starts_with("#") { return }
+
+  if edit plan is some(started) {
+    match words {
+      ["rack", x, y, width, height] => started.racks.push(started.area(x, y, width, height))
+      ["zone", name, x, y, width, height] =>
+        started.add_zone(name, started.area(x, y, width, height))
+      else => fail Mistake.unknown_line
+    }
+  } else {
+    plan = empty_floor(words) else fail Mistake.no_floor
+  }
+}
+
+fn empty_floor(words: [Str]) -> Plan? {
+  ["floor", width, height] = words else return none
+  Plan { width: try side(width), height: try side(height) }
+}
+
+fn Plan.area(self, x: Str, y: Str, width: Str, height: Str) -> Area {
+  area = parse_area(x, y, width, height) else fail Mistake.off_the_floor
+  if area.x + area.width > @width or area.y + area.height > @height { fail Mistake.off_the_floor }
+  area
+}
+
+// Zones may not overlap, since one's glow would light the other.
+fn Plan.add_zone(edit self, name: Str, area: Area) {
+  if @indexes.has(name) { fail Mistake.repeated_name }
+  if @zones.any(other => other.area.overlaps(area)) { fail Mistake.overlap }
+  @indexes[name] = @zones.size
+  @zones.push(Place { name, area })
+}
+
+fn Area.overlaps(self, other: Area) -> Bool {
+  @x < other.x + other.width
+    and other.x < @x + @width
+    and @y < other.y + other.height
+    and other.y < @y + @height
+}
+
+fn parse_area(x: Str, y: Str, width: Str, height: Str) -> Area? {
+  Area { x: try cells(x), y: try cells(y), width: try side(width), height: try side(height) }
+}
+
+fn cells(word: Str) -> Cells? { Cells.of(try word.to_int()) }
+
+fn side(word: Str) -> Cells? {
+  length = try cells(word)
+  if length == 0 { none } else { length }
+}
