@@ -1,0 +1,71 @@
+// Reads the traffic controller's log, whose lines are `TIME ACTION ZONE`.
+import time
+import ./plan { Plan }
+import ./timing { Millis }
+import ./zone { Action }
+
+// `zone` is a position in the plan's list of zones.
+pub data Entry { line_number: Int, time: Millis, action: Action, zone: Size }
+
+pub table Misprint | message: Str {
+  not_utf8         | "the line isn't UTF-8"
+  too_few_words    | "expected TIME ACTION ZONE"
+  bad_time         | "the time is neither an RFC 3339 timestamp nor whole milliseconds"
+  unknown_action   | "the action isn't reserve, hold or release"
+  unknown_zone     | "the floor plan has no such zone"
+}
+
+pub data Unreadable { line_number: Int, misprint: Misprint }
+
+// The entries are in order of time, and in the log's order where their stamps are equal.
+pub data ZoneLog { entries: List<Entry>, unreadable: List<Unreadable> }
+
+// A stamp between two milliseconds counts as the later one, so that no frame shows it early.
+// `nanos_early` is how much that added.
+pub data Stamp { time: Millis, nanos_early: Int = 0 }
+
+pub fn parse(lines: [List<u8>], plan: Plan) -> ZoneLog {
+  var stamped = List<(Stamp, Entry)>(), unreadable = List<Unreadable>()
+  for index, line in lines {
+    text = line.trim()
+    if text.is_empty() or text.starts_with("#") { continue }
+    parsed = parse_entry(text, index + 1, plan) catch misprint {
+      unreadable.push(Unreadable { line_number: index + 1, misprint })
+      continue
+    }
+
+    stamped.push(parsed)
+  }
+
+  // Skipping a line that's out of order would let a later entry change what an earlier frame shows.
+  stamped.sort_by(((stamp, _)) => (stamp.time, -stamp.nanos_early))
+  ZoneLog { entries: stamped.map(((_, entry)) => entry), unreadable }
+}
+
+// Words after the zone, such as a cart's name, are only for the people who read a report.
+fn parse_entry(line: [u8], line_number: Int, plan: Plan) -> (Stamp, Entry) {
+  text = line.utf8() else fail Misprint.not_utf8
+  words = text.words().list()
+  [time_word, action_word, zone_name, ..] = words else fail Misprint.too_few_words
+  stamp = parse_stamp(time_word) else fail Misprint.bad_time
+  action = Action.from_name(action_word) else fail Misprint.unknown_action
+  zone = plan.find_zone(zone_name) else fail Misprint.unknown_zone
+  (stamp, Entry { line_number, time: stamp.time, action, zone })
+}
+
+pub fn parse_stamp(word: Str) -> Stamp? {
+  if word.to_int() is some(millis) { return Stamp { time: try Millis.of(millis) } }
+  timestamp = time.Timestamp.parse(word) catch _ { return none }
+  (seconds, nanos) = timestamp.to_parts()
+  round_up(seconds, nanos)
+}
+
+fn round_up(seconds: Int, nanos: Int) -> Stamp? {
+  claim if result is some(stamp) {
+    0 <= stamp.nanos_early < 1_000_000
+      and stamp.time * 1_000_000 - stamp.nanos_early == seconds * 1_000_000_000 + nanos
+  }
+
+  millis = nanos.ceil_div(1_000_000)
+  Stamp { time: try Millis.of(seconds * 1000 + millis), nanos_early: millis * 1_000_000 - nanos }
+}

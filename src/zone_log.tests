@@ -1,0 +1,49 @@
+import ./samples { lines_of, two_zones }
+
+fn read(text: Str) -> ZoneLog { parse(lines_of(text), two_zones()) }
+
+fn line_order(text: Str) -> List<Int> { read(text).entries.map(entry => entry.line_number) }
+
+test "an entry has a time, an action and a zone" {
+  log = read("# Night shift\n\n250 reserve B cart-7\n 1970-01-01T01:00:01.5+01:00\thold  A\n")
+  expect log.unreadable == []
+  expect log.entries == [
+    Entry { line_number: 3, time: 250, action: :reserve, zone: 1 },
+    Entry { line_number: 4, time: 1500, action: :hold, zone: 0 },
+  ]
+}
+
+test "entries are sorted by time, and ties keep the log's order" {
+  expect line_order("9 hold A\n5 release A\n5 reserve A\n-1 hold B\n5 hold A") == [4, 2, 3, 5, 1]
+}
+
+test "a fraction of a millisecond rounds up, and still decides the order" {
+  text = "1970-01-01T00:00:00.0009Z hold A\n1970-01-01T00:00:00.000000001Z reserve A"
+  expect read(text).entries.map(entry => entry.time) == [1, 1]
+  expect line_order(text) == [2, 1]
+}
+
+table BadLine  | text: Str                          | misprint: Misprint {
+  cut_short    | "5 hold"                           | :too_few_words
+  no_offset    | "2027-01-07T08:00:00 hold A"       | :bad_time
+  no_such_day  | "2027-02-30T08:00:00Z hold A"      | :bad_time
+  seconds      | "1.5 hold A"                       | :bad_time
+  too_late     | "253402300800000 hold A"           | :bad_time
+  rounds_over  | "9999-12-31T23:59:59.9999Z hold A" | :bad_time
+  other_action | "5 cancel A"                       | :unknown_action
+  other_zone   | "5 hold C"                         | :unknown_zone
+}
+
+test "an unreadable line is listed, and the rest are still read" {
+  bad = each(BadLine.all)
+  log = read("1 reserve A\n{bad.text}\n9 hold A")
+  expect log.unreadable == [Unreadable { line_number: 2, misprint: bad.misprint }]
+  expect log.entries.size == 2
+}
+
+test "a damaged line is either read or listed" (position: u8, new_byte: u8) {
+  var line = copy "2027-01-07T08:00:00.250Z reserve A".bytes
+  line[Int(position) % line.size] = new_byte
+  log = parse([line], two_zones())
+  expect log.entries.size + log.unreadable.size == if line.trim().starts_with("#") { 0 } else { 1 }
+}
