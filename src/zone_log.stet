@@ -24,7 +24,15 @@ pub data ZoneLog { entries: List<Entry>, unreadable: List<Unreadable> }
 // `nanos_early` is how much that added.
 pub data Stamp { time: Millis, nanos_early: Int = 0 }
 
+pub spec fn is_in_order(entries: [Entry]) -> Bool {
+  every i in 0..entries.size {
+    every j in i..entries.size { entries[i].time <= entries[j].time }
+  }
+}
+
 pub fn parse(lines: [List<u8>], plan: Plan) -> ZoneLog {
+  claim is_in_order(result.entries)
+
   var stamped = List<(Stamp, Entry)>(), unreadable = List<Unreadable>()
   for index, line in lines {
     text = line.trim()
@@ -38,7 +46,7 @@ pub fn parse(lines: [List<u8>], plan: Plan) -> ZoneLog {
   }
 
   // Skipping a line that's out of order would let a later entry change what an earlier frame shows.
-  stamped.sort_by(((stamp, _)) => (stamp.time, -stamp.nanos_early))
+  stamped.sort_by(((stamp, entry)) => (entry.time, -stamp.nanos_early))
   ZoneLog { entries: stamped.map(((_, entry)) => entry), unreadable }
 }
 

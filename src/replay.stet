@@ -1,0 +1,69 @@
+// Plays a log's entries forward, to find each zone's state at a given time.
+import ./zone { Fault, Zone }
+import ./zone_log { Entry, is_in_order }
+
+pub type Replay {
+  pub readonly entries: List<Entry>,
+  pub readonly zones: List<Zone>,
+  pub readonly now: Int = Int.min_value(),
+  played: Size = 0,
+}
+  claim is_in_order(@entries)
+  claim @played <= @entries.size
+  claim every entry in @entries[..@played] { entry.time <= @now }
+  claim every index, zone in @zones { zone == state_after(@entries[..@played], index) }
+
+// One zone's state after all of these entries.
+pub spec fn state_after(entries: [Entry], zone: Int) -> Zone {
+  last = entries.last() else return Zone {}
+  before = state_after(entries[..entries.size - 1], zone)
+  if last.zone == zone { before.after(last.action, last.time) } else { before }
+}
+
+pub fn Replay.new(take entries: List<Entry>, zone_count: Size) -> Replay {
+  proved require is_in_order(entries)
+
+  claim result.entries == old entries and result.zones.size == zone_count
+
+  Replay { entries, zones: List.filled(zone_count, Zone {}) }
+}
+
+pub fn Replay.advance_to(edit self, time: Int) {
+  require time >= @now
+
+  claim @entries == old @entries and @zones.size == old @zones.size and @now == time
+
+  // The zones depend on just the entries that are stamped at or before `time`.
+  claim every index, zone in @zones {
+    zone == state_after(@entries.filter(entry => entry.time <= time), index)
+  }
+
+  @now = time
+  while @played < @entries.size and @entries[@played].time <= time {
+    entry = @entries[@played]
+    @zones[entry.zone] = @zones[entry.zone].after(entry.action, entry.time)
+    @played += 1
+  }
+}
+
+// What's wrong with each entry, if anything, given those before it.
+pub fn faults(entries: [Entry], zone_count: Size) -> List<Fault?> {
+  claim result.size == entries.size
+  claim every at, entry in entries {
+    result[at] == state_after(entries[..at], entry.zone).fault(entry.action)
+  }
+
+  var zones = List.filled(zone_count, Zone {}), found = List<Fault?>()
+  for at, entry in entries {
+    invariant every index, zone in zones { zone == state_after(entries[..at], index) }
+    invariant found.size == at
+    invariant every done in 0..at {
+      found[done] == state_after(entries[..done], entries[done].zone).fault(entries[done].action)
+    }
+
+    found.push(zones[entry.zone].fault(entry.action))
+    zones[entry.zone] = zones[entry.zone].after(entry.action, entry.time)
+  }
+
+  found
+}
