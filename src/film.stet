@@ -1,0 +1,79 @@
+// Decides which frames a film has, and what each of them shows.
+import time
+import ./glow { FadeFrames, Level }
+import ./replay { Replay, state_after }
+import ./timing { Millis, Rate, Timing }
+import ./zone { Zone }
+import ./zone_log { Entry, is_in_order }
+
+// Without `from`, the film starts at the first entry that's drawn. Without `to`, it ends `fade`
+// frames after the last, so that a final release reaches dark.
+pub data Settings { rate: Rate, fade: FadeFrames, from: Millis? = none, to: Millis? = none }
+
+// All that a frame's picture may depend on, besides the floor plan.
+pub data Scene { time: Millis, zones: List<Look> }
+pub data Look { glow: Level, queue: Int, is_held: Bool }
+
+pub table NoFilm  | message: Str {
+  nothing_to_draw | "the log has no entry that can be drawn"
+  ends_too_soon   | "the film would end before it starts"
+  ends_too_late   | "the film would end after the year 9999"
+}
+
+pub type Film {
+  pub readonly timing: Timing,
+  pub readonly fade: FadeFrames,
+  pub readonly frame_count: Int,
+  replay: Replay,
+}
+
+pub fn Film.new(take entries: List<Entry>, zone_count: Size, settings: Settings) -> Film {
+  proved require is_in_order(entries)
+
+  drawn = drawn_times(entries, zone_count)
+  start = settings.from else drawn.first() else fail NoFilm.nothing_to_draw
+  timing = Timing { start, rate: settings.rate }
+  last_frame = if settings.to is some(end) {
+    timing.last_frame_by(end)
+  } else {
+    timing.frame_of(drawn.last() else fail NoFilm.nothing_to_draw) + settings.fade
+  }
+
+  if last_frame < 0 { fail NoFilm.ends_too_soon }
+  if last_frame > timing.last_frame_by(time.max_millis) { fail NoFilm.ends_too_late }
+  replay = Replay.new(entries, zone_count)
+  Film { timing, fade: settings.fade, frame_count: last_frame + 1, replay }
+}
+
+// Frames may be skipped, but have to be asked for in order.
+pub fn Film.scene(edit self, frame: Int) -> Scene {
+  require 0 <= frame < @frame_count
+
+  claim result.time == @timing.time_of(frame) and result.zones.size == @replay.zones.size
+  claim @replay.entries == old @replay.entries and @timing == old @timing and @fade == old @fade
+  claim every index, shown in result.zones {
+    logged_by_then = @replay.entries.filter(entry => entry.time <= result.time)
+    shown == look(state_after(logged_by_then, index), @timing, @fade, frame)
+  }
+
+  now = @timing.time_of(frame)
+  @replay.advance_to(now)
+  Scene { time: now, zones: @replay.zones.map(zone => look(zone, @timing, @fade, frame)) }
+}
+
+fn look(zone: Zone, timing: Timing, fade: FadeFrames, frame: Int) -> Look {
+  claim result.queue == zone.queue and result.is_held == zone.is_held
+  claim result.glow == glow.level(zone, timing, fade, frame)
+
+  Look { glow: glow.level(zone, timing, fade, frame), queue: zone.queue, is_held: zone.is_held }
+}
+
+// An entry that's never drawn mustn't move the film's start or end either.
+fn drawn_times(entries: [Entry], zone_count: Size) -> List<Millis> {
+  var times = List<Millis>()
+  for at, fault in replay.faults(entries, zone_count) {
+    if fault?.is_drawn else true { times.push(entries[at].time) }
+  }
+
+  times
+}

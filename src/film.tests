@@ -1,0 +1,88 @@
+import ./samples { lines_of, two_zones }
+import ./zone { Action }
+
+const usual = Settings { rate: 10_000, fade: 3 }
+
+fn scenes(log: Str, settings: Settings = usual) -> List<Scene> {
+  var film = Film.new(zone_log.parse(lines_of(log), two_zones()).entries, 2, settings)
+  var all = List<Scene>()
+  for frame in 0..film.frame_count { all.push(film.scene(frame)) }
+  all
+}
+
+const one_visit = "1000 reserve A\n1100 hold A\n1250 release A\n"
+
+test "a film runs from the first entry until the last release is dark" {
+  all = scenes(one_visit)
+  expect all.map(scene => scene.time) == [1000, 1100, 1200, 1300, 1400, 1500, 1600]
+  expect all.map(scene => scene.zones[0].glow) == [109, 80, 80, 67, 40, 12, 0]
+  expect all.map(scene => scene.zones[0].is_held) == [false, true, true, false, false, false, false]
+}
+
+test "a window keeps what came before it, even a fade" {
+  expect scenes(one_visit, Settings { ..usual, from: 1400, to: 1599 }) == scenes(one_visit)[4..6]
+}
+
+test "a faulty entry changes no frame, even if it's the first or the last" {
+  expect scenes("0 hold A\n{one_visit}1450 release A\n9000 release B") == scenes(one_visit)
+}
+
+test "some films can't be made" {
+  expect scenes(each("", "5 release A")) fails :nothing_to_draw
+  expect scenes(one_visit, Settings { ..usual, to: 999 }) fails :ends_too_soon
+  expect scenes(one_visit, Settings { ..usual, from: 1700 }) fails :ends_too_soon
+  expect scenes("9999-12-31T23:59:59.900Z reserve A") fails :ends_too_late
+}
+
+type Soon = Int where 0 <= it <= 400
+type FewFrames = Int where 0 <= it <= 6
+type Pace = Int where 2000 <= it <= 90_000
+data Visit { is_in_b: Bool, action: Action, time: Soon }
+
+fn log_of(visits: [Visit]) -> Text {
+  visits
+    .map(visit => "{visit.time} {visit.action.name} {if visit.is_in_b { "B" } else { "A" }}")
+    .join("\n")
+}
+
+// Follows one zone from frame to frame, as the spec words it, with a countdown for the fade.
+test "matches a simple model" (visits: List<Visit>, rate: Pace, fade: FewFrames) {
+  all = scenes(log_of(visits), Settings { rate, fade: u32(fade), from: 0, to: 1000 })
+  expect all.size == (1001 * rate - 1) / 1_000_000 + 1
+
+  var queue = 0, is_held = false, is_reserved = false, countdown = 0
+  var previous_time = -1, previous_glow = 0
+  for frame, scene in all {
+    expect scene.time == frame * 1_000_000 / rate
+    var has_new_reservation = false
+    for visit in visits.sorted_by(each => each.time) {
+      if visit.is_in_b or not (previous_time < visit.time <= scene.time) { continue }
+      if visit.action == :reserve {
+        queue += 1
+        is_reserved = true
+        has_new_reservation = true
+      } else if visit.action == :hold and queue > 0 {
+        queue -= 1
+        is_held = true
+      } else if visit.action == :release and is_held {
+        if is_reserved { countdown = fade }
+        is_reserved = false
+        is_held = false
+      }
+    }
+
+    shown = scene.zones[0]
+    expect (shown.queue, shown.is_held) == (queue, is_held)
+    expect (shown.glow > 0) == (is_reserved or countdown > 0)
+    expect has_new_reservation or shown.glow <= previous_glow
+    countdown -= 1
+    previous_time = scene.time
+    previous_glow = shown.glow
+  }
+}
+
+test "cutting the log off changes no earlier frame" (visits: List<Visit>, rate: Pace, cut: Soon) {
+  settings = Settings { rate, fade: 3, from: 0, to: cut }
+  expect scenes(log_of(visits.filter(visit => visit.time <= cut)), settings)
+    == scenes(log_of(visits), settings)
+}
