@@ -1,4 +1,5 @@
 // Helpers that several modules' tests share.
+import ./canvas { Canvas }
 import ./plan { Plan }
 
 // The zones touch, so that one's glow would show if it spilled into the other.
@@ -9,3 +10,15 @@ pub fn two_zones() -> Plan {
 }
 
 pub fn lines_of(text: Str) -> List<List<u8>> { text.lines().map(line => copy line.bytes) }
+
+// Each row of a canvas, with a dot for a black pixel and a # for any other.
+pub fn sketch(picture: Canvas) -> List<Text> {
+  List.filled_by(picture.height, y => {
+    var row = ""
+    for x in 0..picture.width {
+      row.push(if picture.get(x, y) == canvas.hex(0) { '.' } else { '#' })
+    }
+
+    row
+  })
+}
