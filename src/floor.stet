@@ -134,7 +134,7 @@ fn draw_labels(edit canvas: Canvas, zone: Rect, name: Str, queue: Int) {
 }
 
 // A dark edge keeps the text readable on the brightest glow.
-fn draw_label(edit canvas: Canvas, text: Str, left: Int, top: Int, size: Int) {
+pub fn draw_label(edit canvas: Canvas, text: Str, left: Int, top: Int, size: Int) {
   for (x, y) in [(-1, 0), (1, 0), (0, -1), (0, 1), (1, 1)] {
     font.draw(edit canvas, text, left + x, top + y, size, palette.panel)
   }
@@ -143,7 +143,7 @@ fn draw_label(edit canvas: Canvas, text: Str, left: Int, top: Int, size: Int) {
 }
 
 // One box for each waiting cart, for as many as fit in the row.
-pub fn draw_carts(edit canvas: Canvas, row: Rect, queue: Int, size: Int) {
+fn draw_carts(edit canvas: Canvas, row: Rect, queue: Int, size: Int) {
   pitch = 5 * size
   for cart in 0..min(queue, row.width() / pitch) {
     box = Rect.at(row.left + cart * pitch, row.top, 4 * size, row.height())

@@ -39,7 +39,7 @@ pub fn level(zone: Zone, timing: Timing, fade: FadeFrames, frame: Int) -> Level 
   }
 }
 
-fn queue_level(queue: Int) -> Level {
+pub fn queue_level(queue: Int) -> Level {
   crowding = 1 - halfway_queue / (F32(queue) + halfway_queue)
   visible(mix(empty_queue_level, 255, crowding))
 }

@@ -9,6 +9,7 @@ pub const grid = hex(0x161d27)
 pub const rack = hex(0x1f2937)
 pub const rack_edge = hex(0x303d4f)
 pub const ink = hex(0xe8edf4)
+pub const caption = hex(0x93a1b5)
 pub const free = hex(0x4d5b6e)
 pub const reserved = hex(0xd9dfe8)
 pub const held = hex(0x35d6f0)
