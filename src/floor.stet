@@ -112,11 +112,11 @@ pub fn draw_outline(edit canvas: Canvas, rect: Rect, look: Look) {
 // since part of one, such as the A1 of A12, would mislead.
 fn draw_labels(edit canvas: Canvas, zone: Rect, name: Str, queue: Int) {
   var room = zone.inset(if min(zone.width(), zone.height()) < 48 { 4 } else { 7 })
-  size = if room.height() >= 34 and room.width() >= 34 { 2 } else { 1 }
+  count = "{queue}"
+  size = if room.height() >= 34 and room.width() >= max(48, font.width(count, 2)) { 2 } else { 1 }
   line_height = font.height * size
   if room.height() < line_height { return }
 
-  count = "{queue}"
   if queue > 0 and font.width(count, size) <= room.width() {
     left = room.right - font.width(count, size)
     top = room.bottom - line_height
@@ -142,12 +142,18 @@ pub fn draw_label(edit canvas: Canvas, text: Str, left: Int, top: Int, size: Int
   font.draw(edit canvas, text, left, top, size, palette.ink)
 }
 
-// One box for each waiting cart, for as many as fit in the row.
+// One box for each waiting cart. If they don't all fit they merge into a bar, since a reviewer
+// would count the boxes that did.
 fn draw_carts(edit canvas: Canvas, row: Rect, queue: Int, size: Int) {
   pitch = 5 * size
-  for cart in 0..min(queue, row.width() / pitch) {
-    box = Rect.at(row.left + cart * pitch, row.top, 4 * size, row.height())
-    canvas.fill(box, palette.panel)
-    canvas.fill(box.inset(1), palette.ink)
+  if row.width() < pitch { return }
+  if queue > row.width() / pitch { return draw_box(edit canvas, row.inset(size)) }
+  for cart in 0..queue {
+    draw_box(edit canvas, Rect.at(row.left + cart * pitch, row.top, 4 * size, row.height()))
   }
+}
+
+fn draw_box(edit canvas: Canvas, box: Rect) {
+  canvas.fill(box, palette.panel)
+  canvas.fill(box.inset(1), palette.ink)
 }

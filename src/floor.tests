@@ -39,6 +39,16 @@ test "every queue length looks different, even in a dark zone" {
   expect Set.of(looks).size == 30
 }
 
+test "carts that don't all fit merge into a bar" {
+  rows = [3, 4].map(queue => {
+    var page = Canvas.new(15, 7, palette.floor)
+    draw_carts(edit page, Rect.at(0, 0, 15, 7), queue, 1)
+    List.filled_by(15, x => if page.get(x, 3) == palette.ink { "#" } else { "." }).join("")
+  })
+
+  expect rows == [".##...##...##..", "..###########.."]
+}
+
 type Side = Int where 1 <= it <= 5
 type SmallScale = Int where 8 <= it <= 30
 type Digits = Int where 0 <= it <= 12
