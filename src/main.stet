@@ -11,7 +11,8 @@ import ./glow { FadeFrames }
 import ./picture { Painter }
 import ./plan { Plan }
 import ./reports
-import ./zone_log
+import ./timing { Millis }
+import ./zone_log { Misprint }
 
 type FramesPerSecond = Decimal(3) where 0 < it <= 1000, "must be from 0.001 to 1000"
 
@@ -22,12 +23,23 @@ data Options {
   out: cli.File,              // the folder for the frames
   fps: FramesPerSecond = 10,  // frames for each second of the log
   fade: FadeFrames = 10,      // frames that a released zone takes to go dark
+  from: Text?,                // the first frame's time, written as in the log
+  to: Text?,                  // the time at which to stop
   scale: Scale?,              // pixels across each cell of the plan
 }
 
-Options is cli.Cli { plan as "PLAN", log as "LOG", out as "-o --out FOLDER" }
+Options is cli.Cli {
+  plan as "PLAN", log as "LOG", out as "-o --out FOLDER", from as "--from TIME", to as "--to TIME"
+}
 
 type Failure = bad_input(Text) | write_failed(Text)
+
+fn time_option(name: Str, value: Text?) -> Millis? {
+  word = try value
+  stamp =
+    zone_log.parse_stamp(word) else fail Failure.bad_input("{name}: {Misprint.bad_time.message}")
+  stamp.time
+}
 
 fn read_lines(file: cli.File) -> List<List<u8>> {
   var lines = List<List<u8>>()
@@ -65,6 +77,13 @@ fn summary(film: Film, painter: Painter) -> Text {
 
 // Returns whether any of the log's lines were reported.
 fn run(options: Options) -> Bool {
+  settings = Settings {
+    rate: options.fps.units,
+    fade: options.fade,
+    from: time_option("--from", options.from),
+    to: time_option("--to", options.to),
+  }
+
   floor_plan = read_plan(options.plan)
   painter = Painter.new(floor_plan, options.scale else picture.fitting_scale(floor_plan)) catch _ {
     fail Failure.bad_input(
@@ -77,7 +96,6 @@ fn run(options: Options) -> Bool {
   reported = reports.list(log, floor_plan.zones.size)
   for report in reported { io.print_error("{options.log.text()}: {report.text(lines)}") }
 
-  settings = Settings { rate: options.fps.units, fade: options.fade }
   var movie = Film.new(log.entries, floor_plan.zones.size, settings) catch e {
     fail Failure.bad_input(e.message)
   }

@@ -45,6 +45,27 @@ test "the frame rate may have a fraction" with scenarios {
   with_tool(() => expect render("log -o film --fps 4.5").stdout.starts_with("6 frames"))
 }
 
+test "a window has the same frames as that part of the whole film" with scenarios {
+  with_tool(() => {
+    expect render("log -o whole").exit_code == 0
+    expect render("log -o part --from 1400 --to 1970-01-01T00:00:01.550Z").exit_code == 0
+    expect frames_in("part") == frames_in("whole")[4..6]
+    expect render("log -o none --to 999") == refusal("the film would end before it starts")
+    expect render("log -o none --from noon")
+      == refusal("--from: the time is neither an RFC 3339 timestamp nor whole milliseconds")
+  })
+}
+
+test "a later jam changes no byte of the frames before it" with scenarios {
+  with_tool(() => {
+    write_file("longer", "1601 reserve A\n".repeat(40) + one_visit)
+    expect render("log -o short").exit_code == 0
+    expect render("longer -o long").exit_code == 0
+    expect frames_in("long")[..7] == frames_in("short")
+    expect not is_zone_a_dark(frames_in("long")[7])
+  })
+}
+
 test "faulty lines are reported, and change no byte of the film" with scenarios {
   with_tool(() => {
     write_file("faulty", "9000 release B cart-2\n\n{one_visit}1300 hold A\n1400 rele")
