@@ -26,6 +26,7 @@ data Options {
   from: Text?,                // the first frame's time, written as in the log
   to: Text?,                  // the time at which to stop
   scale: Scale?,              // pixels across each cell of the plan
+  replace: Bool,              // remove an earlier film's frames from the folder
 }
 
 Options is cli.Cli {
@@ -57,15 +58,39 @@ fn read_plan(file: cli.File) -> Plan {
   }
 }
 
-fn write_frames(edit film: Film, painter: Painter, folder: Path) {
+fn frame_name(frame: Int) -> Text { "frame_{frame.zero_pad(6)}.ppm" }
+
+fn is_frame_name(name: Str) -> Bool {
+  name.trim_prefix("frame_").trim_suffix(".ppm").parse_digits(10) is some(frame)
+    and name == frame_name(frame)
+}
+
+// The frames left from a longer film would play on as if they were part of this one.
+fn clear_old_frames(folder: Path, may_replace: Bool) {
+  claim if not may_replace { io.remove never called }
+
+  for name in io.list_names(folder) {
+    if not is_frame_name(name) { continue }
+    if not may_replace {
+      fail Failure.bad_input("the folder already has frames: choose another, or add --replace")
+    }
+
+    io.remove("{folder}/{name}", durable: false)
+  }
+}
+
+fn write_film(edit film: Film, painter: Painter, folder: Path, may_replace: Bool) {
   io.make_folders(folder)
+  _lock = io.lock("{folder}/")  // Two runs at once would mix their frames.
+  clear_old_frames(folder, may_replace)
+
+  // This comes first, so that there's time to stop a film that would fill the disk.
+  Console.print(summary(film, painter))
+  _ = Stdout.flush()
   for frame in 0..film.frame_count {
     // A frame can be made again, so it isn't worth waiting for the disk.
-    io.save(
-      "{folder}/frame_{frame.zero_pad(6)}.ppm",
-      painter.draw(film.scene(frame)).ppm(),
-      durable: false,
-    )
+    ppm = painter.draw(film.scene(frame)).ppm()
+    io.save("{folder}/{frame_name(frame)}", ppm, durable: false)
   }
 }
 
@@ -100,10 +125,7 @@ fn run(options: Options) -> Bool {
     fail Failure.bad_input(e.message)
   }
 
-  // This comes first, so that there's time to stop a film that would fill the disk.
-  Console.print(summary(movie, painter))
-  _ = Stdout.flush()
-  write_frames(edit movie, painter, options.out.path()) catch e {
+  write_film(edit movie, painter, options.out.path(), options.replace) catch io.Error(e) {
     fail Failure.write_failed("the film is incomplete: {e.text()}")
   }
 

@@ -1,5 +1,8 @@
 // These tests run the real main on a simulated machine.
-import server/scenarios { CommandResult, read_file_bytes, run_command, set_disk_fault, write_file }
+import server/scenarios {
+  CommandResult, check_concurrent, read_file, read_file_bytes, run_command, set_disk_fault,
+  write_file,
+}
 import ./palette
 import ./samples { two_zones_text }
 
@@ -118,4 +121,27 @@ test "a full disk is an error" with scenarios {
     expect result.exit_code == 3
     expect result.stderr.starts_with("zone-film: the film is incomplete: ")
   })
+}
+
+test "an earlier film is kept, unless it's to be replaced" with scenarios {
+  with_tool(() => {
+    expect render("log -o film").exit_code == 0
+    earlier = frames_in("film")
+    expect render("log -o film --fps 1")
+      == refusal("the folder already has frames: choose another, or add --replace")
+    expect render("missing -o film --replace").exit_code == 2
+    expect frames_in("film") == earlier
+
+    others = ["notes.txt", "frame_1.ppm", "000001", "frame_000001.ppm.bak"]
+    for name in others { write_file("film/{name}", "mine") }
+    expect render("log -o film --to 1100 --replace").exit_code == 0
+    expect frames_in("film") == earlier[..2]
+    expect read_file_bytes("film/frame_000006.ppm") is none
+    for name in others { expect read_file("film/{name}") == "mine" }
+  })
+}
+
+test "two runs at once don't mix their frames" with scenarios {
+  command = "plan log -o film --scale 8 {each("", "--replace")}"
+  with_tool(() => check_concurrent("{command} --to 1100", "{command} --from 1200 --to 1200"))
 }
