@@ -13,6 +13,7 @@ pub type Plan {
   pub readonly racks: List<Area> = [],
   pub readonly zones: List<Place> = [],
   indexes: Map<Text, Size> = Map(),
+  is_in_a_zone: List<Bool>,  // each cell, row by row
 }
 
 pub table Mistake | message: Str {
@@ -63,8 +64,10 @@ fn add_line(edit plan: Plan?, line: [u8]) {
 }
 
 fn empty_floor(words: [Str]) -> Plan? {
-  ["floor", width, height] = words else return none
-  Plan { width: try side(width), height: try side(height) }
+  ["floor", across, down] = words else return none
+  width = try side(across)
+  height = try side(down)
+  Plan { width, height, is_in_a_zone: List.filled(width * height, false) }
 }
 
 fn Plan.area(self, x: Str, y: Str, width: Str, height: Str) -> Area {
@@ -76,16 +79,14 @@ fn Plan.area(self, x: Str, y: Str, width: Str, height: Str) -> Area {
 // Zones may not overlap, since one's glow would light the other.
 fn Plan.add_zone(edit self, name: Str, area: Area) {
   if @indexes.has(name) { fail Mistake.repeated_name }
-  if @zones.any(other => other.area.overlaps(area)) { fail Mistake.overlap }
+  for y in area.y..area.y + area.height {
+    for x in area.x..area.x + area.width {
+      if replace(edit @is_in_a_zone[y * @width + x], true) { fail Mistake.overlap }
+    }
+  }
+
   @indexes[name] = @zones.size
   @zones.push(Place { name, area })
-}
-
-fn Area.overlaps(self, other: Area) -> Bool {
-  @x < other.x + other.width
-    and other.x < @x + @width
-    and @y < other.y + other.height
-    and other.y < @y + @height
 }
 
 fn parse_area(x: Str, y: Str, width: Str, height: Str) -> Area? {

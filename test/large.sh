@@ -1,0 +1,26 @@
+#!/bin/sh
+# Films the end of a day's log of 900,001 lines, which are out of order, on the widest floor there
+# can be, with 16,000 zones.
+set -eu
+
+awk 'BEGIN {
+  print "floor 2000 200"
+  for (y = 0; y < 200; y += 5) for (x = 0; x < 2000; x += 5) print "zone Z" n++, x, y, 4, 4
+}' > plan
+
+awk 'BEGIN {
+  for (visit = 0; visit < 300000; visit++) {
+    zone = "Z" (visit * 7919) % 16000
+    print visit * 288 + 60000, "release", zone
+    print visit * 288, "reserve", zone
+    print visit * 288 + 10, "hold", zone
+  }
+  print 86400000, "hold", "Z0"
+}' > log
+
+code=0
+"$PROGRAM" plan log --out film --from 86399900 --to 86400000 > out 2> err || code=$?
+test "$code" = 1
+test "$(cat out)" = '2 frames of 16000x1680 pixels, 80.6 MB each'
+test "$(cat err)" = "log: line 900001: hold would take the zone's queue below zero (not drawn): 86400000 hold Z0"
+test "$(wc -c < film/frame_000001.ppm)" -eq $((18 + 16000 * 1680 * 3))
