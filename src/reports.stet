@@ -1,4 +1,5 @@
 // Lists the log's lines that a reviewer should be told about.
+import printf
 import ./replay
 import ./zone_log { ZoneLog }
 
@@ -22,5 +23,12 @@ pub fn list(log: ZoneLog, zone_count: Size) -> List<Report> {
 
 pub fn Report.text(self, lines: [List<u8>]) -> Text {
   outcome = if @is_drawn { "drawn" } else { "not drawn" }
-  "line {@line_number}: {@message} ({outcome}): {lines[@line_number - 1].utf8_lossy()}"
+  line = printf.replace_control_chars(lines[@line_number - 1].utf8_lossy().replace("\t", " "))
+  "line {@line_number}: {@message} ({outcome}): {line}"
+}
+
+test "a quoted line can't change the terminal" {
+  report = Report { line_number: 1, message: "bad", is_drawn: false }
+  expect report.text([concat(["5\thold ", [0x1b], "[8m"])])
+    == "line 1: bad (not drawn): 5 hold �[8m"
 }
