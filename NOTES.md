@@ -19,3 +19,22 @@
 5. A longer queue never glows dimmer than a shorter one.
 6. A release of a zone that nobody holds, or a hold that would take a queue below zero, is reported
    with its log line and changes no frame.
+
+## Other rules
+- Lines may be out of order. They're played in order of time, and ties keep the log's order.
+- A stamp between two milliseconds counts as the later one. So does a time in `--from` or `--to`.
+- Frame n's time is the start plus n / fps seconds, rounded down to a millisecond. The clock is in UTC.
+- A film starts at the first entry that's drawn, and ends `--fade` frames after the last. A log with
+  no such entry is refused, unless both `--from` and `--to` are given.
+- Entries before `--from` still count, and faulty lines outside the window are still reported.
+- Every zone starts free, with no queue. So a log that begins in the middle of a visit gets a report.
+- The holder isn't part of the queue. A zone that's lit with an empty queue has a low glow.
+- Each of the first 25 waiting carts makes the glow brighter. After that it levels off.
+- A fade starts from the glow that the queue had at the release. A second release with no
+  reservation in between neither restarts nor lengthens it.
+- Zone names are case-sensitive, but are drawn in capitals, with `?` for a character that the font
+  lacks. A name or a count that doesn't fit in its zone is left out.
+- A cell is at least 8 pixels across, and the floor at most 16,000, so a plan has at most 2,000 cells
+  each way. Without `--scale`, the floor is fitted to 1280 by 720 pixels if it can be.
+- A folder that already has frames is refused. `--replace` first removes them, and nothing else.
+  A second run on the same folder waits for the first.
