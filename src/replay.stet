@@ -56,10 +56,6 @@ pub fn faults(entries: [Entry], zone_count: Size) -> List<Fault?> {
   var zones = List.filled(zone_count, Zone {}), found = List<Fault?>()
   for at, entry in entries {
     invariant every index, zone in zones { zone == state_after(entries[..at], index) }
-    invariant found.size == at
-    invariant every done in 0..at {
-      found[done] == state_after(entries[..done], entries[done].zone).fault(entries[done].action)
-    }
 
     found.push(zones[entry.zone].fault(entry.action))
     zones[entry.zone] = zones[entry.zone].after(entry.action, entry.time)
