@@ -44,8 +44,8 @@ These hold for the entries once they've been read, and for the numbers that a fr
 - A frame's queues, held states and glow levels come from just the entries stamped at or before its
   time, and from all of those.
 - A later timestamp never gets an earlier frame. Its frame is the first whose time isn't before it.
-- A release frees its zone at once. If the zone was glowing and isn't reserved again, its glow level
-  is above zero for exactly `--fade` frames, starting with the release's own, and is zero from then on.
+- A release frees its zone at once. From the frame of the first release since a reservation, the glow
+  level is above zero for exactly `--fade` frames and then stays at zero, unless it's reserved again.
 - Nothing but a reservation lights a zone or restarts its fade.
 - A release of a zone that nobody holds, or a hold with no cart waiting, is always found and changes
   no zone. No queue goes below zero.

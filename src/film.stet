@@ -30,6 +30,14 @@ pub type Film {
 pub fn Film.new(take entries: List<Entry>, zone_count: Size, settings: Settings) -> Film {
   proved require is_in_order(entries)
 
+  claim if succeeds {
+    result.replay.entries == old entries and result.replay.zones.size == zone_count
+  }
+
+  claim if succeeds {
+    result.timing.rate == settings.rate and result.fade == settings.fade
+  }
+
   drawn = drawn_times(entries, zone_count)
   start = settings.from else drawn.first() else fail NoFilm.nothing_to_draw
   timing = Timing { start, rate: settings.rate }
