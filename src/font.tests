@@ -21,6 +21,19 @@ test "text fills the width that it's measured at" {
   expect drawn("T", 2)[1..3] == ["##########", "....##...."]
 }
 
+// Other tests read numbers back by this font, so they couldn't tell if two digits changed places.
+test "each digit has its own shape" {
+  expect drawn("0123456789") == [
+    ".###....#....###..####.....#..#####...##..#####..###...###.",
+    "#...#..##...#...#.....#...##..#......#........#.#...#.#...#",
+    "#..##...#.......#.....#..#.#..####..#........#..#...#.#...#",
+    "#.#.#...#......#...###..#..#......#.####....#....###...####",
+    "##..#...#.....#.......#.#####.....#.#...#..#....#...#.....#",
+    "#...#...#....#........#....#..#...#.#...#..#....#...#....#.",
+    ".###...###..#####.####.....#...###...###...#.....###...##..",
+  ]
+}
+
 test "no two characters look alike" {
   expect Set.of(characters.char_list().map(character => drawn("{character}"))).size
     == characters.size
