@@ -1,4 +1,8 @@
 import ./samples { lines_of, two_zones }
+import ./timing { Millis, Timing }
+import ./viewer { Image }
+import ./zone { Zone }
+import ./zone_log
 
 fn floor_of(width: Int, height: Int) -> Plan {
   plan.parse(lines_of("floor {width} {height}\nzone A 0 0 1 1"))
@@ -11,6 +15,55 @@ test "the clock gives the frame's time" {
   painter = Painter.new(two_zones(), 8)
   expect painter.draw(Scene { time: 0, zones: [lit, lit] }).ppm()
     != painter.draw(Scene { time: 1, zones: [lit, lit] }).ppm()
+}
+
+fn clock_at(time: Millis) -> Text {
+  frame = Painter.new(floor_of(1, 1), 8).draw(Scene { time, zones: [lit] })
+  Image.of(frame.ppm()).text(Rect.at(0, 0, frame.width, bar_height), palette.ink)
+}
+
+test clock_at {
+  1_799_309_700_250   => "2027-01-07 08:15:00.250 UTC"
+  1_798_761_599_999   => "2026-12-31 23:59:59.999 UTC"
+  1_835_444_927_086   => "2028-02-29 13:48:47.086 UTC"
+  0                   => "1970-01-01 00:00:00.000 UTC"
+  -1                  => "1969-12-31 23:59:59.999 UTC"
+  -62_167_219_200_000 => "0000-01-01 00:00:00.000 UTC"
+  253_402_300_799_999 => "9999-12-31 23:59:59.999 UTC"
+}
+
+test "the clock's text names the very millisecond" (time: Millis) {
+  shown = clock_text(Scene { time, zones: [] })
+  expect zone_log.parse_stamp(shown.replace(" UTC", "Z"))?.time == time
+}
+
+// A legend of either size, below a zone in the top left corner that has this look.
+fn frame_with_legend(look: Look) -> (Image, Rect) {
+  text = "floor {each(60, 120)} 4\nzone A 0 0 8 4"
+  frame = Painter.new(plan.parse(lines_of(text)), 8).draw(Scene { time: 0, zones: [look] })
+  (Image.of(frame.ppm()), Rect.at(0, frame.height - bar_height, frame.width, bar_height))
+}
+
+test "each of the legend's numbers is on the glow of a zone with that queue" {
+  (position, queue) = each((0, 0), (1, 1), (2, 2), (3, 4), (4, 8), (5, 16))
+  level = glow.level(Zone { queue, light: :lit }, Timing { start: 0, rate: 1 }, 0, 0)
+  (image, legend) = frame_with_legend(Look { glow: level, queue, is_held: false })
+  numbers = image.words(legend, palette.ink)
+  expect numbers.map(number => number.text) == ["0", "1", "2", "4", "8", "16"]
+
+  number = numbers[position].bounds
+  expect image.color_at(number.left, number.top - 2) == image.color_at(32, bar_height + 16)
+}
+
+test "each of the legend's outlines is that of a zone in the state that it names" {
+  (position, queue, is_held) = each((0, 0, false), (1, 3, false), (2, 3, true))
+  (image, legend) = frame_with_legend(Look { glow: 0, queue, is_held })
+  words = image.words(legend, palette.caption)
+  expect words.map(word => word.text).join(" ") == "FREE RESERVED HELD GLOW BY CARTS WAITING"
+
+  // The swatch is the 18 pixels that end 6 before its word.
+  corner = image.color_at(words[position].bounds.left - 24, legend.top + 11)
+  expect corner == image.color_at(0, bar_height)
 }
 
 test "the usual scale fills a screen" {
