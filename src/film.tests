@@ -19,6 +19,14 @@ test "a film runs from the first entry until the last release is dark" {
   expect all.map(scene => scene.zones[0].is_held) == [false, true, true, false, false, false, false]
 }
 
+test "a fade starts from the queue at the release, however that drains" {
+  jam = "0 reserve A\n".repeat(6) + "0 hold A\n100 release A\n"
+  draining = "150 hold A\n160 release A\n250 hold A\n260 release A\n"
+  settings = Settings { ..usual, to: 400 }
+  glows = scenes(jam + each("", draining), settings).map(scene => scene.zones[0].glow)
+  expect glows == [167, 140, 83, 26, 0]
+}
+
 test "a window keeps what came before it, even a fade" {
   expect scenes(one_visit, Settings { ..usual, from: 1400, to: 1599 }) == scenes(one_visit)[4..6]
 }

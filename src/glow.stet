@@ -28,6 +28,13 @@ pub fn level(zone: Zone, timing: Timing, fade: FadeFrames, frame: Int) -> Level 
     (result == 0) == (frame >= timing.frame_of(since) + fade)
   }
 
+  // A lit zone follows its queue, and a fade starts from the queue that there was at the release.
+  claim if zone.light == :lit { result == queue_level(zone.queue) }
+  claim if zone.light is :fading(since, from_queue) and result > 0 {
+    result
+      == faded(queue_level(from_queue), steps_left(timing.frame_of(since) + fade - frame, fade))
+  }
+
   match zone.light {
     :unlit => 0
     :lit => queue_level(zone.queue)
@@ -39,10 +46,9 @@ pub fn level(zone: Zone, timing: Timing, fade: FadeFrames, frame: Int) -> Level 
   }
 }
 
-pub fn queue_level(queue: Int) -> Level {
-  crowding = 1 - halfway_queue / (F32(queue) + halfway_queue)
-  visible(mix(empty_queue_level, 255, crowding))
-}
+pub fn queue_level(queue: Int) -> Level { visible(mix(empty_queue_level, 255, crowding(queue))) }
+
+fn crowding(queue: Int) -> F32 { 1 - halfway_queue / (F32(queue) + halfway_queue) }
 
 fn steps_left(frames_left: Int, fade: FadeFrames) -> Step {
   require 0 < frames_left <= fade
@@ -50,9 +56,9 @@ fn steps_left(frames_left: Int, fade: FadeFrames) -> Step {
   (frames_left * (fade_steps - 1)).ceil_div(Int(fade) + 1)
 }
 
-fn faded(from: Level, left: Step) -> Level {
-  visible(F32(from) * smoothstep(0, F32(fade_steps), F32(left)))
-}
+fn faded(from: Level, left: Step) -> Level { visible(F32(from) * eased(left)) }
+
+fn eased(left: Step) -> F32 { smoothstep(0, F32(fade_steps), F32(left)) }
 
 // The tail of a fade stays at level 1, since rounding it to 0 would end the fade early.
 fn visible(brightness: F32) -> Level { u8(brightness.to_int_clamped(1, 255)) }
@@ -61,4 +67,89 @@ pub proof fn a_fade_never_steps_back(fade: FadeFrames, fewer: Int, more: Int) {
   require 0 < fewer <= more <= fade
 
   claim steps_left(fewer, fade) <= steps_left(more, fade)
+}
+
+pub proof fn a_longer_queue_is_never_dimmer(shorter: Int, longer: Int) {
+  require 0 <= shorter <= longer
+
+  claim queue_level(shorter) <= queue_level(longer)
+
+  prove 0 <= crowding(shorter) <= crowding(longer) <= 1
+}
+
+// That holds all through a fade too, for two zones that were released at the same time.
+pub proof fn a_longer_queue_never_fades_dimmer(
+  shorter: Zone,
+  longer: Zone,
+  timing: Timing,
+  fade: FadeFrames,
+  frame: Int,
+) {
+  claim if shorter.light is :fading(since, few) and longer.light is :fading(also_since, many) {
+    if since == also_since and 0 <= few <= many and timing.frame_of(since) <= frame {
+      level(shorter, timing, fade, frame) <= level(longer, timing, fade, frame)
+    }
+  }
+
+  if shorter.light is :fading(since, few)
+      and longer.light is :fading(_, many)
+      and 0 <= few <= many {
+    a_longer_queue_is_never_dimmer(few, many)
+    frames_left = timing.frame_of(since) + fade - frame
+    if 0 < frames_left <= fade {
+      step = steps_left(frames_left, fade)
+      fades_keep_their_order(queue_level(few), queue_level(many), step, step)
+    }
+  }
+}
+
+// The two zones are one zone at two times, whose queue may have drained in between.
+pub proof fn a_fade_never_brightens(
+  earlier: Zone,
+  later: Zone,
+  timing: Timing,
+  fade: FadeFrames,
+  frame: Int,
+  later_frame: Int,
+) {
+  require later.light == earlier.light, frame <= later_frame
+
+  claim if earlier.light is :fading(since, from_queue) and timing.frame_of(since) <= frame {
+    level(later, timing, fade, later_frame)
+      <= level(earlier, timing, fade, frame)
+      <= queue_level(from_queue)
+  }
+
+  if earlier.light is :fading(since, from_queue) {
+    more = timing.frame_of(since) + fade - frame
+    fewer = timing.frame_of(since) + fade - later_frame
+    if 0 < more <= fade {
+      from = queue_level(from_queue)
+      fades_keep_their_order(from, from, steps_left(more, fade), steps_left(more, fade))
+      if 0 < fewer {
+        a_fade_never_steps_back(fade, fewer, more)
+        fades_keep_their_order(from, from, steps_left(fewer, fade), steps_left(more, fade))
+      }
+    }
+  }
+}
+
+proof fn fades_keep_their_order(dimmer: Level, brighter: Level, fewer: Step, more: Step) {
+  require 0 < dimmer <= brighter, fewer <= more
+
+  claim faded(dimmer, fewer) <= faded(brighter, more) <= brighter
+
+  easing_keeps_order(fewer, more)
+}
+
+proof fn easing_keeps_order(fewer: Step, more: Step) {
+  require fewer <= more
+  decreases more - fewer
+
+  claim 0 <= eased(fewer) <= eased(more) <= 1
+
+  if fewer < more {
+    prove 0 <= eased(fewer) <= eased(fewer + 1)
+    easing_keeps_order(fewer + 1, more)
+  }
 }
