@@ -1,5 +1,5 @@
+import ./model { Burst, Soon, Visit, log_of, visits_of }
 import ./samples { lines_of, two_zones }
-import ./zone { Action }
 
 const usual = Settings { rate: 10_000, fade: 3 }
 
@@ -35,23 +35,22 @@ test "a faulty entry changes no frame, even if it's the first or the last" {
   expect scenes("0 hold A\n{one_visit}1450 release A\n9000 release B") == scenes(one_visit)
 }
 
+test "a second hold is drawn, so it can be what a film ends on" {
+  all = scenes("0 reserve A\n0 reserve A\n0 hold A\n500 hold A")
+  expect all.map(scene => scene.zones[0].queue) == [1, 1, 1, 1, 1, 0, 0, 0, 0]
+}
+
 test "some films can't be made" {
   expect scenes(each("", "5 release A")) fails :nothing_to_draw
+  expect scenes("", Settings { ..usual, from: 0 }) fails :nothing_to_draw
+  expect scenes("", Settings { ..usual, to: 0 }) fails :nothing_to_draw
   expect scenes(one_visit, Settings { ..usual, to: 999 }) fails :ends_too_soon
   expect scenes(one_visit, Settings { ..usual, from: 1700 }) fails :ends_too_soon
   expect scenes("9999-12-31T23:59:59.900Z reserve A") fails :ends_too_late
 }
 
-type Soon = Int where 0 <= it <= 400
 type FewFrames = Int where 0 <= it <= 6
 type Pace = Int where 2000 <= it <= 90_000
-data Visit { is_in_b: Bool, action: Action, time: Soon }
-
-fn log_of(visits: [Visit]) -> Text {
-  visits
-    .map(visit => "{visit.time} {visit.action.name} {if visit.is_in_b { "B" } else { "A" }}")
-    .join("\n")
-}
 
 // Follows one zone from frame to frame, as the spec words it, with a countdown for the fade.
 test "matches a simple model" (visits: List<Visit>, rate: Pace, fade: FewFrames) {
@@ -86,6 +85,29 @@ test "matches a simple model" (visits: List<Visit>, rate: Pace, fade: FewFrames)
     countdown -= 1
     previous_time = scene.time
     previous_glow = shown.glow
+  }
+}
+
+test "a film's start, length and brightness match the model's" (
+  bursts: List<Burst>,
+  rate: Pace,
+  fade: FewFrames,
+  from: Soon?,
+  to: Soon?,
+) {
+  visits = visits_of(bursts)
+  settings = Settings {
+    rate,
+    fade: u32(fade),
+    from: from.map(time => time),
+    to: to.map(time => time),
+  }
+
+  expected = model.film(visits, settings)
+  if expected.is_empty() {
+    expect scenes(log_of(visits), settings) fails :nothing_to_draw | :ends_too_soon
+  } else {
+    expect scenes(log_of(visits), settings) == expected
   }
 }
 

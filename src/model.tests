@@ -1,0 +1,118 @@
+// A slow, plain model of a whole film, written from SPEC.md and NOTES.md. It takes only types from
+// the real code, so that a slip there isn't in both.
+import ./film { Look, Scene, Settings }
+import ./zone { Action, Fault }
+
+pub type Soon = Int where 0 <= it <= 400
+pub data Visit { is_in_b: Bool, action: Action, time: Soon }
+
+// Repeats make long queues and second holds common.
+type Copies = Int where 1 <= it <= 4
+pub data Burst { visit: Visit, copies: Copies }
+
+pub fn visits_of(bursts: [Burst]) -> List<Visit> {
+  bursts.flat_map(burst => List.filled(burst.copies, burst.visit))
+}
+
+pub fn Visit.line(self) -> Text { "{@time} {@action.name} {if @is_in_b { "B" } else { "A" }}" }
+
+pub fn log_of(visits: [Visit]) -> Text { visits.map(visit => visit.line()).join("\n") }
+
+type Bay {
+  queue: Int = 0,
+  is_held: Bool = false,
+  is_reserved: Bool = false,
+  queue_at_release: Int = 0,
+  countdown: Int = 0,  // frames until it's dark
+}
+
+fn Bay.play(edit self, action: Action, fade: Int) -> Fault? {
+  match action {
+    :reserve => {
+      @queue += 1
+      @is_reserved = true
+    }
+    :hold => {
+      if @queue == 0 { return :empty_queue }
+      @queue -= 1
+      if @is_held { return :already_held }
+      @is_held = true
+    }
+    :release => {
+      if not @is_held { return :nobody_holds }
+      if @is_reserved {
+        @countdown = fade
+        @queue_at_release = @queue
+      }
+
+      @is_reserved = false
+      @is_held = false
+    }
+  }
+
+  none
+}
+
+// These are the real curves, in whole numbers.
+fn Bay.glow(self, fade: Int) -> Int {
+  if @is_reserved { return brightness(@queue) }
+  if @countdown <= 0 { return 0 }
+  left = (@countdown * 255).ceil_div(fade + 1)  // out of 256
+  max(brightness(@queue_at_release) * left * left * (3 * 256 - 2 * left) / 256.pow(3), 1)
+}
+
+fn brightness(queue: Int) -> Int { 80 + 175 * queue / (queue + 5) }
+
+// What's wrong with each line, in the log's order.
+pub fn faults(visits: [Visit]) -> List<Fault?> {
+  var bays = [Bay {}, Bay {}], found: List<Fault?> = List.filled(visits.size, none)
+  for at in List.filled_by(visits.size, at => at).sorted_by(at => visits[at].time) {
+    found[at] = bays[if visits[at].is_in_b { 1 } else { 0 }].play(visits[at].action, 0)
+  }
+
+  found
+}
+
+// It's empty if there's no such film.
+pub fn film(visits: [Visit], settings: Settings) -> List<Scene> {
+  var drawn = List<Int>()
+  for at, fault in faults(visits) {
+    if fault is none or fault == :already_held { drawn.push(visits[at].time) }
+  }
+
+  if drawn.is_empty() and (settings.from is none or settings.to is none) { return [] }
+  start = settings.from else drawn.min() else panic("an entry is drawn")
+
+  // Frames are played from before the log begins, so that a fade runs on into the window.
+  var frame = 0
+  while frame_time(start, settings.rate, frame) >= 0 { frame -= 1 }
+
+  var bays = [Bay {}, Bay {}], scenes = List<Scene>(), frames_since_last = 0
+  loop {
+    previous_time = frame_time(start, settings.rate, frame)
+    frame += 1
+    time = frame_time(start, settings.rate, frame)
+    if drawn.all(each => each <= previous_time) { frames_since_last += 1 }
+    is_over = if settings.to is some(end) { time > end } else { frames_since_last > settings.fade }
+    if is_over { return scenes }
+
+    for visit in visits
+        .filter(each => previous_time < each.time <= time)
+        .sorted_by(each => each.time) {
+      _ = bays[if visit.is_in_b { 1 } else { 0 }].play(visit.action, settings.fade)
+    }
+
+    zones = bays.map(bay => Look {
+      glow: u8(bay.glow(settings.fade)),
+      queue: bay.queue,
+      is_held: bay.is_held,
+    })
+
+    if frame >= 0 { scenes.push(Scene { time, zones }) }
+    for edit bay in bays { bay.countdown -= 1 }
+  }
+}
+
+fn frame_time(start: Int, rate: Int, frame: Int) -> Int {
+  start + (frame * 1_000_000).floor_div(rate)
+}
