@@ -1,7 +1,7 @@
 // Decides which frames a film has, and what each of them shows.
 import time
 import ./glow { FadeFrames, Level }
-import ./replay { Replay, state_after }
+import ./replay { Replay, drawn_entries, is_drawn, state_after }
 import ./timing { Millis, Rate, Timing }
 import ./zone { Zone }
 import ./zone_log { Entry, is_in_order }
@@ -27,6 +27,19 @@ pub type Film {
   replay: Replay,
 }
 
+pub spec data Span { timing: Timing, last_frame: Int }
+
+// The frames that the settings ask for. It's none if they need an entry, and none is drawn.
+pub spec fn span(entries: [Entry], settings: Settings) -> Span? {
+  drawn = drawn_entries(entries)
+  timing = Timing { start: try (settings.from else drawn.first()?.time), rate: settings.rate }
+  if settings.to is some(end) {
+    return Span { timing, last_frame: timing.last_frame_by(end) }
+  }
+
+  Span { timing, last_frame: timing.frame_of(try drawn.last()?.time) + settings.fade }
+}
+
 pub fn Film.new(take entries: List<Entry>, zone_count: Size, settings: Settings) -> Film {
   proved require is_in_order(entries)
 
@@ -36,6 +49,19 @@ pub fn Film.new(take entries: List<Entry>, zone_count: Size, settings: Settings)
 
   claim if succeeds {
     result.timing.rate == settings.rate and result.fade == settings.fade
+  }
+
+  // It has just the frames that the settings ask for, and is only refused if it can't have them.
+  claim if span(old entries, settings) is some(wanted) {
+    if wanted.last_frame < 0 {
+      fails :ends_too_soon
+    } else if wanted.last_frame > wanted.timing.last_frame_by(time.max_millis) {
+      fails :ends_too_late
+    } else {
+      succeeds and result.timing == wanted.timing and result.frame_count == wanted.last_frame + 1
+    }
+  } else {
+    fails :nothing_to_draw
   }
 
   drawn = drawn_times(entries, zone_count)
@@ -78,10 +104,35 @@ fn look(zone: Zone, timing: Timing, fade: FadeFrames, frame: Int) -> Look {
 
 // An entry that's never drawn mustn't move the film's start or end either.
 fn drawn_times(entries: [Entry], zone_count: Size) -> List<Millis> {
+  claim result == drawn_entries(entries).map(entry => entry.time)
+
   var times = List<Millis>()
   for at, fault in replay.faults(entries, zone_count) {
+    invariant times == drawn_entries(entries[..at]).map(entry => entry.time)
+
     if fault?.is_drawn else true { times.push(entries[at].time) }
   }
 
   times
+}
+
+// Unless a window leaves it out, each entry that's drawn has its frame, and so has all of its fade.
+pub proof fn no_entry_is_cut_off(entries: [Entry], settings: Settings, at: Int) {
+  require is_in_order(entries), 0 <= at < entries.size, is_drawn(entries[at], entries[..at])
+
+  claim span(entries, settings) is some(film)
+    and (settings.from is not none or film.timing.frame_of(entries[at].time) >= 0)
+    and (settings.to is not none
+      or film.timing.frame_of(entries[at].time) + settings.fade <= film.last_frame)
+
+  drawn_entries_surround(entries, at)
+}
+
+proof fn drawn_entries_surround(entries: [Entry], at: Int) {
+  require is_in_order(entries), 0 <= at < entries.size, is_drawn(entries[at], entries[..at])
+
+  claim drawn_entries(entries).first() is some(first) and first.time <= entries[at].time
+  claim drawn_entries(entries).last() is some(last) and entries[at].time <= last.time
+
+  if at < entries.size - 1 { drawn_entries_surround(entries[..entries.size - 1], at) }
 }

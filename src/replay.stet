@@ -20,6 +20,25 @@ pub spec fn state_after(entries: [Entry], zone: Int) -> Zone {
   if last.zone == zone { before.after(last.action, last.time) } else { before }
 }
 
+// All entries are drawn, but for a release of a zone that nobody holds and a hold with no cart
+// waiting.
+pub spec fn is_drawn(entry: Entry, earlier: [Entry]) -> Bool {
+  zone = state_after(earlier, entry.zone)
+  match entry.action {
+    :reserve => true
+    :hold => zone.queue > 0
+    :release => zone.is_held
+  }
+}
+
+pub spec fn drawn_entries(entries: [Entry]) -> [Entry] {
+  claim every entry in result { entries.has(entry) }
+
+  last = entries.last() else return []
+  earlier = entries[..entries.size - 1]
+  if is_drawn(last, earlier) { drawn_entries(earlier) + [last] } else { drawn_entries(earlier) }
+}
+
 pub fn Replay.new(take entries: List<Entry>, zone_count: Size) -> Replay {
   proved require is_in_order(entries)
 
