@@ -1,7 +1,7 @@
 // Decides which frames a film has, and what each of them shows.
 import time
 import ./glow { FadeFrames, Level }
-import ./replay { Replay, drawn_entries, is_drawn, state_after }
+import ./replay { Replay, drawn_entries, is_drawn, state_at }
 import ./timing { Millis, Rate, Timing }
 import ./zone { Zone }
 import ./zone_log { Entry, is_in_order }
@@ -86,8 +86,7 @@ pub fn Film.scene(edit self, frame: Int) -> Scene {
   claim result.time == @timing.time_of(frame) and result.zones.size == @replay.zones.size
   claim @replay.entries == old @replay.entries and @timing == old @timing and @fade == old @fade
   claim every index, shown in result.zones {
-    logged_by_then = @replay.entries.filter(entry => entry.time <= result.time)
-    shown == look(state_after(logged_by_then, index), @timing, @fade, frame)
+    shown == look(state_at(@replay.entries, index, result.time), @timing, @fade, frame)
   }
 
   now = @timing.time_of(frame)

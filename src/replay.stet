@@ -15,10 +15,20 @@ pub type Replay {
 
 // One zone's state after all of these entries.
 pub spec fn state_after(entries: [Entry], zone: Int) -> Zone {
+  claim if fits_in_memory(entries) { 0 <= result.queue <= entries.size }
+
   last = entries.last() else return Zone {}
   before = state_after(entries[..entries.size - 1], zone)
   if last.zone == zone { before.after(last.action, last.time) } else { before }
 }
+
+// One zone's state after just the entries that are stamped at or before `time`.
+pub spec fn state_at(entries: [Entry], zone: Int, time: Int) -> Zone {
+  state_after(entries.filter(entry => entry.time <= time), zone)
+}
+
+// Every List does, but a proof's lists have no limit, and could overflow a queue.
+pub spec fn fits_in_memory(entries: [Entry]) -> Bool { entries.size <= 1 << 56 }
 
 // All entries are drawn, but for a release of a zone that nobody holds and a hold with no cart
 // waiting.
@@ -51,11 +61,7 @@ pub fn Replay.advance_to(edit self, time: Int) {
   require time >= @now
 
   claim @entries == old @entries and @zones.size == old @zones.size and @now == time
-
-  // The zones depend on just the entries that are stamped at or before `time`.
-  claim every index, zone in @zones {
-    zone == state_after(@entries.filter(entry => entry.time <= time), index)
-  }
+  claim every index, zone in @zones { zone == state_at(@entries, index, time) }
 
   @now = time
   while @played < @entries.size and @entries[@played].time <= time {
