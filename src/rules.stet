@@ -1,7 +1,8 @@
 // The rules of NOTES.md, proved of a whole log and all of its frames. `Film.scene` is proved to
 // show each zone's `state_at` the frame's time, and that state's `level`.
+import ./film { Settings, span }
 import ./glow { FadeFrames, level }
-import ./replay { fits_in_memory, is_drawn, state_after, state_at }
+import ./replay { drawn_entries, fits_in_memory, is_drawn, state_after, state_at }
 import ./timing { Timing, an_entry_is_neither_early_nor_late, frames_never_go_backwards }
 import ./zone { Action }
 import ./zone_log { Entry, is_in_order }
@@ -153,4 +154,36 @@ pub spec fn is_reserved_between(entries: [Entry], zone: Int, then: Int, now: Int
   any entry in entries {
     entry.action == :reserve and entry.zone == zone and then < entry.time <= now
   }
+}
+
+// The log with its faulty entries struck out has the same frames, and they show the same.
+pub proof fn faulty_entries_change_no_frame(
+  entries: [Entry],
+  settings: Settings,
+  zone: Size,
+  now: Int,
+) {
+  require is_log(entries)
+
+  claim span(drawn_entries(entries), settings) == span(entries, settings)
+  claim state_at(drawn_entries(entries), zone, now) == state_at(entries, zone, now)
+
+  striking_out_twice_is_once(entries)
+  striking_out_keeps_earlier_states(entries, zone, now)
+}
+
+// No cart is lost or made up, and no queue goes below zero.
+pub proof fn a_queue_is_its_reservations_less_its_holds(entries: [Entry], zone: Size, now: Int) {
+  require is_log(entries)
+
+  spec so_far = drawn_entries(entries.filter(entry => entry.time <= now))
+  claim state_at(entries, zone, now).queue
+    == tally(so_far, :reserve, zone) - tally(so_far, :hold, zone)
+    >= 0
+
+  queue_is_counted(entries[..logged_by(entries, now)], zone)
+}
+
+pub spec fn tally(entries: [Entry], action: Action, zone: Int) -> Int {
+  entries.count(entry => entry.action == action and entry.zone == zone)
 }

@@ -50,3 +50,48 @@ proof fn fades_since_a_past_entry(entries: [Entry], zone: Int, end: Int) {
 
   if end > 0 { fades_since_a_past_entry(entries, zone, end - 1) }
 }
+
+proof fn striking_out_keeps_state(entries: [Entry], zone: Int) {
+  require fits_in_memory(entries)
+
+  claim state_after(drawn_entries(entries), zone) == state_after(entries, zone)
+
+  if entries.size > 0 { striking_out_keeps_state(entries[..entries.size - 1], zone) }
+}
+
+proof fn striking_out_twice_is_once(entries: [Entry]) {
+  require fits_in_memory(entries)
+
+  claim drawn_entries(drawn_entries(entries)) == drawn_entries(entries)
+
+  if entries.last() is some(last) {
+    earlier = entries[..entries.size - 1]
+    striking_out_twice_is_once(earlier)
+    striking_out_keeps_state(earlier, last.zone)
+  }
+}
+
+proof fn striking_out_keeps_earlier_states(entries: [Entry], zone: Int, now: Int) {
+  require is_log(entries)
+
+  claim state_at(drawn_entries(entries), zone, now) == state_at(entries, zone, now)
+
+  if entries.last() is some(last) {
+    if last.time <= now {
+      filter_all(entries, entry => entry.time <= now)
+      filter_all(drawn_entries(entries), entry => entry.time <= now)
+      striking_out_keeps_state(entries, zone)
+    } else {
+      striking_out_keeps_earlier_states(entries[..entries.size - 1], zone, now)
+    }
+  }
+}
+
+proof fn queue_is_counted(entries: [Entry], zone: Int) {
+  require fits_in_memory(entries)
+
+  claim state_after(entries, zone).queue
+    == tally(drawn_entries(entries), :reserve, zone) - tally(drawn_entries(entries), :hold, zone)
+
+  if entries.size > 0 { queue_is_counted(entries[..entries.size - 1], zone) }
+}
