@@ -15,6 +15,8 @@ pub type Plan {
   indexes: Map<Text, Size> = Map(),
   is_in_a_zone: List<Bool>,  // each cell, row by row
 }
+  claim every name, index in @indexes { index < @zones.size and @zones[index].name == name }
+  claim every index, zone in @zones { @indexes.get(zone.name) == index }
 
 pub table Mistake | message: Str {
   no_floor        | "a plan begins with `floor WIDTH HEIGHT`, each from 1 to 2000"
@@ -44,7 +46,14 @@ pub fn parse(lines: [List<u8>]) -> Plan {
 }
 
 // The zone's position in `zones`.
-pub fn Plan.find_zone(self, name: Str) -> Size? { @indexes.get(name) }
+pub fn Plan.find_zone(self, name: Str) -> Size? {
+  claim if result is some(index) { index < @zones.size and @zones[index].name == name }
+  claim if result is none {
+    every zone in @zones { zone.name != name }
+  }
+
+  @indexes.get(name)
+}
 
 fn add_line(edit plan: Plan?, line: [u8]) {
   text = line.utf8() else fail Mistake.not_utf8

@@ -30,11 +30,42 @@ pub spec fn is_in_order(entries: [Entry]) -> Bool {
   }
 }
 
+pub spec fn is_blank_or_comment(line: [u8]) -> Bool { (line.trim().first() else '#') == '#' }
+
 pub fn parse(lines: [List<u8>], plan: Plan) -> ZoneLog {
   claim is_in_order(result.entries)
 
+  // Each line that says something is an entry or is listed as unreadable, under its own number.
+  claim every index, line in lines {
+    if not is_blank_or_comment(line) and parse_entry(line.trim(), index + 1, plan) returns parsed {
+      result.entries.has(parsed.1)
+    }
+  }
+
+  claim every index, line in lines {
+    if not is_blank_or_comment(line) and parse_entry(line.trim(), index + 1, plan) fails misprint {
+      result.unreadable.has(Unreadable { line_number: index + 1, misprint })
+    }
+  }
+
+  // That leaves no room for one that's repeated or made up.
+  claim result.entries.size + result.unreadable.size
+    == lines.count(line => not is_blank_or_comment(line))
+
   var stamped = List<(Stamp, Entry)>(), unreadable = List<Unreadable>()
   for index, line in lines {
+    invariant every at, done in lines[..index] {
+      if not is_blank_or_comment(done) and parse_entry(done.trim(), at + 1, plan) returns parsed {
+        stamped.has(parsed)
+      }
+    }
+
+    invariant every at, done in lines[..index] {
+      if not is_blank_or_comment(done) and parse_entry(done.trim(), at + 1, plan) fails misprint {
+        unreadable.has(Unreadable { line_number: at + 1, misprint })
+      }
+    }
+
     text = line.trim()
     if text.is_empty() or text.starts_with("#") { continue }
     parsed = parse_entry(text, index + 1, plan) catch misprint {
@@ -52,6 +83,28 @@ pub fn parse(lines: [List<u8>], plan: Plan) -> ZoneLog {
 
 // Words after the zone, such as a cart's name, are only for the people who read a report.
 fn parse_entry(line: [u8], line_number: Int, plan: Plan) -> (Stamp, Entry) {
+  claim if succeeds {
+    result.1.line_number == line_number and result.1.time == result.0.time
+  }
+
+  claim if succeeds {
+    words = line.word_list()
+    words.size >= 3
+      and parse_stamp(words[0]) == result.0
+      and words[1] == result.1.action.name.bytes
+      and result.1.zone < plan.zones.size
+      and words[2] == plan.zones[result.1.zone].name.bytes
+  }
+
+  // A line is only refused if it has to be.
+  claim if is_utf8(line)
+      and line.word_list() is [time_word, action_word, zone_name, ..]
+      and parse_stamp(time_word) is not none
+      and (any action: Action { action.name.bytes == action_word })
+      and plan.zones.any(zone => zone.name.bytes == zone_name) {
+    succeeds
+  }
+
   text = line.utf8() else fail Misprint.not_utf8
   words = text.words().list()
   [time_word, action_word, zone_name, ..] = words else fail Misprint.too_few_words
