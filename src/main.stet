@@ -80,6 +80,11 @@ fn clear_old_frames(folder: Path, may_replace: Bool) {
 }
 
 fn write_film(edit film: Film, painter: Painter, folder: Path, may_replace: Bool) {
+  // A film that's missing a frame is never passed off as whole.
+  claim if succeeds {
+    io.save never failed and io.save.calls.size == max(old film.frame_count, 0)
+  }
+
   io.make_folders(folder)
   _lock = io.lock("{folder}/")  // Two runs at once would mix their frames.
   clear_old_frames(folder, may_replace)

@@ -3,8 +3,13 @@ import server/scenarios {
   CommandResult, check_concurrent, read_file, read_file_bytes, run_command, set_disk_fault,
   write_file,
 }
+import ./canvas { Rect }
+import ./film { Look }
+import ./model { Burst, Soon, Visit, visits_of }
 import ./palette
 import ./samples { two_zones_text }
+import ./viewer { Image }
+import ./zone { Fault }
 
 const one_visit = "1000 reserve A\n1100 hold A\n1250 release A\n"
 
@@ -46,6 +51,15 @@ test "a film's last frame is the first in which the released zone is dark" with 
 
 test "the frame rate may have a fraction" with scenarios {
   with_tool(() => expect render("log -o film --fps 4.5").stdout.starts_with("6 frames"))
+}
+
+test "without options, a film fits a screen, at 10 frames a second and 10 to a fade"
+    with scenarios {
+  with_tool(() => {
+    write_file("strip", "floor 100 1\nzone A 0 0 1 1")
+    expect run_command("strip log -o film")
+      == CommandResult { stdout: "14 frames of 1200x92 pixels, 331.2 kB each\n" }
+  })
 }
 
 test "a window has the same frames as that part of the whole film" with scenarios {
@@ -144,4 +158,107 @@ test "an earlier film is kept, unless it's to be replaced" with scenarios {
 test "two runs at once don't mix their frames" with scenarios {
   command = "plan log -o film --scale 8 {each("", "--replace")}"
   with_tool(() => check_concurrent("{command} --to 1100", "{command} --from 1200 --to 1200"))
+}
+
+const this_morning = 1_799_309_700_000  // 2027-01-07T08:15:00Z
+
+// Both ways of writing a time are mixed in one log.
+fn stamp(time: Int) -> Text {
+  if time % 2 == 0 {
+    "{this_morning + time}"
+  } else {
+    "2027-01-07T09:15:00.{time.zero_pad(3)}+01:00"
+  }
+}
+
+fn line_of(visit: Visit) -> Text {
+  "{stamp(visit.time)} {visit.action.name} {if visit.is_in_b { "B" } else { "A" }}"
+}
+
+table wording(fault: Fault) -> Str {
+  :nobody_holds => "release of a zone that nobody holds (not drawn)"
+  :empty_queue  => "hold would take the zone's queue below zero (not drawn)"
+  :already_held => "hold of a zone that is already held (drawn)"
+}
+
+fn expect_to_show(image: Image, zone: Rect, name: Str, look: Look) {
+  expect image.color_at(zone.left + zone.width() / 2, zone.top + zone.height() / 2)
+    == palette.glow(look.glow)
+  expect image.color_at(zone.left, zone.top)
+    == if look.is_held {
+      palette.held
+    } else if look.queue > 0 {
+      palette.reserved
+    } else {
+      palette.free
+    }
+
+  labels = image.text(zone, palette.ink).bytes.filter(byte => byte.is_letter() or byte.is_digit())
+  expect labels == (if look.queue > 0 { "{name}{look.queue}" } else { "{name}" }).bytes
+}
+
+// Compares all that a reviewer gets from the real command with the model.
+fn expect_the_models_film(visits: [Visit], fps: Int, fade: u32, from: Soon?, to: Soon?) {
+  write_file("bays", "floor 8 4\nzone A 0 0 4 4\nzone B 4 0 4 4")
+  write_file("shift", "# Day shift\n" + visits.map(line_of).join("\n"))
+  var command = "bays shift -o film --scale 8 --fps {fps} --fade {fade}"
+  if from is some(time) { command.add(" --from {stamp(time)}") }
+  if to is some(time) { command.add(" --to {stamp(time)}") }
+  result = run_command(command)
+
+  var reports = List<Text>()
+  for at, found in model.faults(visits) {
+    fault = found else continue
+    reports.push("shift: line {at + 2}: {wording(fault)}: {line_of(visits[at])}")
+  }
+
+  scenes = model.film(visits, Settings {
+    rate: fps * 1000,
+    fade,
+    from: from.map(time => time),
+    to: to.map(time => time),
+  })
+
+  expect result.stderr.lines()
+      .filter(line => not line.starts_with("zone-film: "))
+      .map(line => copy line)
+    == reports
+  expect result.exit_code == if scenes.is_empty() { 2 } else if reports.is_empty() { 0 } else { 1 }
+
+  frames = frames_in("film")
+  expect frames.size == scenes.size
+  for number, scene in scenes {
+    image = Image.of(frames[number])
+    seconds = "{(scene.time / 1000).zero_pad(2)}.{(scene.time % 1000).zero_pad(3)}"
+    expect image.text(Rect.at(0, 0, 480, 40), palette.ink) == "2027-01-07 08:15:{seconds} UTC"
+    expect_to_show(image, Rect.at(208, 40, 32, 32), "A", scene.zones[0])
+    expect_to_show(image, Rect.at(240, 40, 32, 32), "B", scene.zones[1])
+  }
+}
+
+test "the saved frames show a jam build and clear" with scenarios {
+  jam = [
+    Burst { visit: Visit { is_in_b: false, action: :reserve, time: 0 }, copies: 4 },
+    Burst { visit: Visit { is_in_b: true, action: :reserve, time: 1 }, copies: 1 },
+    Burst { visit: Visit { is_in_b: false, action: :hold, time: 100 }, copies: 1 },
+    Burst { visit: Visit { is_in_b: true, action: :hold, time: 101 }, copies: 2 },
+    Burst { visit: Visit { is_in_b: false, action: :release, time: 200 }, copies: 2 },
+    Burst { visit: Visit { is_in_b: false, action: :hold, time: 301 }, copies: 2 },
+  ]
+
+  with_tool(() => expect_the_models_film(visits_of(jam), 10, 3, none, none))
+}
+
+type Bursts = List<Burst> where it.size <= 12
+type FewPerSecond = Int where 3 <= it <= 12
+type ShortFade = Int where 0 <= it <= 3
+
+test "the saved frames and the reports match the model" (
+  bursts: Bursts,
+  fps: FewPerSecond,
+  fade: ShortFade,
+  from: Soon?,
+  to: Soon?,
+) with scenarios {
+  with_tool(() => expect_the_models_film(visits_of(bursts), fps, u32(fade), from, to))
 }
