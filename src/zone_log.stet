@@ -21,8 +21,11 @@ pub data Unreadable { line_number: Int, misprint: Misprint }
 pub data ZoneLog { entries: List<Entry>, unreadable: List<Unreadable> }
 
 // A stamp between two milliseconds counts as the later one, so that no frame shows it early.
-// `nanos_early` is how much that added.
-pub data Stamp { time: Millis, nanos_early: Int = 0 }
+// So does one in a leap second. `nanos_early` is how much that added.
+pub data Stamp { time: Millis, nanos_early: Int = 0, is_leap: Bool = false }
+
+// Of the stamps that count as one millisecond, the exact ones are last, just after any leap second.
+fn Stamp.order(self) -> (Bool, Bool, Int) { (@nanos_early == 0, @is_leap, -@nanos_early) }
 
 pub spec fn is_in_order(entries: [Entry]) -> Bool {
   every i in 0..entries.size {
@@ -77,7 +80,7 @@ pub fn parse(lines: [List<u8>], plan: Plan) -> ZoneLog {
   }
 
   // Skipping a line that's out of order would let a later entry change what an earlier frame shows.
-  stamped.sort_by(((stamp, entry)) => (entry.time, -stamp.nanos_early))
+  stamped.sort_by(((stamp, entry)) => (entry.time, stamp.order()))
   ZoneLog { entries: stamped.map(((_, entry)) => entry), unreadable }
 }
 
@@ -118,6 +121,16 @@ pub fn parse_stamp(word: Str) -> Stamp? {
   if word.to_int() is some(millis) { return Stamp { time: try Millis.of(millis) } }
   timestamp = time.Timestamp.parse(word) catch _ { return none }
   (seconds, nanos) = timestamp.to_parts()
+
+  // 23:59:60.9 is parsed as 00:00:00.9, which would put it after entries that were logged later.
+  if word.slice(17, 19) == "60" {
+    return Stamp {
+      time: try Millis.of(seconds * 1000),
+      nanos_early: 1_000_000_000 - nanos,
+      is_leap: true,
+    }
+  }
+
   round_up(seconds, nanos)
 }
 

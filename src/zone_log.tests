@@ -23,6 +23,22 @@ test "a fraction of a millisecond rounds up, and still decides the order" {
   expect line_order(text) == [2, 1]
 }
 
+test "a leap second comes before the new day, and keeps its own order" {
+  stamps = [
+    "2017-01-01T00:00:00.100Z",
+    "2017-01-01T00:00:00Z",
+    "2016-12-31T23:59:60.900Z",
+    "2017-01-01T00:59:60.0005+01:00",
+    "2016-12-31T23:59:60Z",
+    "2016-12-31T23:59:59.9995Z",
+    "2016-12-31T23:59:59.999Z",
+  ]
+
+  text = stamps.map(stamp => "{stamp} reserve A").join("\n")
+  expect line_order(text) == [7, 6, 5, 4, 3, 2, 1]
+  expect read(text).entries.map(entry => entry.time - 1_483_228_800_000) == [-1, 0, 0, 0, 0, 0, 100]
+}
+
 table BadLine  | text: Str                          | misprint: Misprint {
   cut_short    | "5 hold"                           | :too_few_words
   no_offset    | "2027-01-07T08:00:00 hold A"       | :bad_time
