@@ -60,6 +60,8 @@ fn read_plan(file: cli.File) -> Plan {
 
 fn frame_name(frame: Int) -> Text { "frame_{frame.zero_pad(6)}.ppm" }
 
+fn frame_path(folder: Path, frame: Int) -> Path { "{folder}/{frame_name(frame)}" }
+
 fn is_frame_name(name: Str) -> Bool {
   name.trim_prefix("frame_").trim_suffix(".ppm").parse_digits(10) is some(frame)
     and name == frame_name(frame)
@@ -85,6 +87,16 @@ fn write_film(edit film: Film, painter: Painter, folder: Path, may_replace: Bool
     io.save never failed and io.save.calls.size == max(old film.frame_count, 0)
   }
 
+  // Each file in turn gets the next frame's name, and the picture of that frame's scene.
+  claim before io.save(path, bytes, _) {
+    last Film.scene(_, frame) returned scene
+      and frame == io.save.calls.size
+      and path == frame_path(folder, frame)
+      and last Painter.draw(_, drawn) returned picture
+      and drawn == scene
+      and bytes == picture.ppm()
+  }
+
   io.make_folders(folder)
   _lock = io.lock("{folder}/")  // Two runs at once would mix their frames.
   clear_old_frames(folder, may_replace)
@@ -95,7 +107,7 @@ fn write_film(edit film: Film, painter: Painter, folder: Path, may_replace: Bool
   for frame in 0..film.frame_count {
     // A frame can be made again, so it isn't worth waiting for the disk.
     ppm = painter.draw(film.scene(frame)).ppm()
-    io.save("{folder}/{frame_name(frame)}", ppm, durable: false)
+    io.save(frame_path(folder, frame), ppm, durable: false)
   }
 }
 
@@ -107,6 +119,15 @@ fn summary(film: Film, painter: Painter) -> Text {
 
 // Returns whether any of the log's lines were reported.
 fn run(options: Options) -> Bool {
+  // No frame is written until there's been a line on standard error for each report.
+  claim before write_film(_, _, _, _) {
+    last reports.list(_, _) returned listed and io.print_error.calls.size == listed.size
+  }
+
+  claim if succeeds {
+    last reports.list(_, _) returned listed and result == (listed.size > 0)
+  }
+
   settings = Settings {
     rate: options.fps.units,
     fade: options.fade,
