@@ -35,6 +35,67 @@ test "the outline says whether a dark zone is free, reserved or held" {
   expect drawn(Look { ..idle, queue: 1, is_held: true }).get(20, 40) == palette.held
 }
 
+test "only a reserved zone's outline is dashed, whatever its glow" {
+  level = u8(each(0, 1, 255))
+  edges = [(0, false), (1, false), (0, true), (1, true)].map(((queue, is_held)) => {
+    page = drawn(Look { glow: level, queue, is_held })
+    List
+      .filled_by(18, x => {
+        color = page.get(20 + x, 40)
+        [palette.free, palette.reserved, palette.held].find(color).map(at => "frh"[at..at + 1])
+          else "."
+      })
+      .join("")
+  })
+
+  expect edges == ["f".repeat(18), "rrrrrr......rrrrrr", "h".repeat(18), "h".repeat(18)]
+}
+
+test "a dark zone has no glow anywhere, even if it's held and carts are waiting" {
+  dark = Look { glow: 0, queue: each(0, 30), is_held: each(false, true) }
+  var bare = Canvas.new(layout.bounds.width(), layout.bounds.height(), palette.panel)
+  draw_fixtures(edit bare, layout, two_zones())
+  zones = Rect.at(20, 40, 160, 60)
+  bare.fill(zones, palette.glow(0))
+
+  page = drawn(dark, dark)
+  markings = [palette.free, palette.reserved, palette.held, palette.ink, palette.panel]
+  for y in 0..page.height {
+    for x in 0..page.width {
+      is_in_a_zone = zones.left <= x < zones.right and zones.top <= y < zones.bottom
+      expect page.get(x, y) == bare.get(x, y) or is_in_a_zone and markings.has(page.get(x, y))
+    }
+  }
+}
+
+test "a higher level dims no pixel, in the zone or around it" {
+  level = each(0..255)
+  pictures = [level, level + 1].map(each => {
+    var page = Canvas.new(48, 48, palette.floor)
+    draw_halo(
+      edit page,
+      Layout { bounds: Rect.at(0, 0, 48, 48), scale: 8 },
+      Rect.at(8, 8, 32, 32),
+      u8(each),
+    )
+    draw_glow(edit page, Rect.at(8, 8, 32, 32), u8(each))
+    page.ppm()
+  })
+
+  expect pictures[0] != pictures[1]
+  for at, byte in pictures[0] { expect byte <= pictures[1][at] }
+}
+
+test "the light on the floor comes from the zone beside it" {
+  bright = Look { ..idle, glow: 255 }
+  beside = [drawn(idle), drawn(bright), drawn(idle, bright)].map(
+    page => (page.get(50, 101), page.get(150, 101))
+  )
+  (floor, lit) = (beside[0].0, beside[1].0)
+  expect lit != floor
+  expect beside == [(floor, floor), (lit, floor), (floor, lit)]
+}
+
 test "every queue length looks different, even in a dark zone" {
   looks = List.filled_by(30, queue => drawn(Look { ..idle, queue }).ppm())
   expect Set.of(looks).size == 30
