@@ -107,8 +107,6 @@ fn drawn_times(entries: [Entry], zone_count: Size) -> List<Millis> {
 
   var times = List<Millis>()
   for at, fault in replay.faults(entries, zone_count) {
-    invariant times == drawn_entries(entries[..at]).map(entry => entry.time)
-
     if fault?.is_drawn else true { times.push(entries[at].time) }
   }
 
@@ -123,15 +121,4 @@ pub proof fn no_entry_is_cut_off(entries: [Entry], settings: Settings, at: Int) 
     and (settings.from is not none or film.timing.frame_of(entries[at].time) >= 0)
     and (settings.to is not none
       or film.timing.frame_of(entries[at].time) + settings.fade <= film.last_frame)
-
-  drawn_entries_surround(entries, at)
-}
-
-proof fn drawn_entries_surround(entries: [Entry], at: Int) {
-  require is_in_order(entries), 0 <= at < entries.size, is_drawn(entries[at], entries[..at])
-
-  claim drawn_entries(entries).first() is some(first) and first.time <= entries[at].time
-  claim drawn_entries(entries).last() is some(last) and entries[at].time <= last.time
-
-  if at < entries.size - 1 { drawn_entries_surround(entries[..entries.size - 1], at) }
 }

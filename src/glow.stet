@@ -127,7 +127,6 @@ pub proof fn a_fade_never_brightens(
       from = queue_level(from_queue)
       fades_keep_their_order(from, from, steps_left(more, fade), steps_left(more, fade))
       if 0 < fewer {
-        a_fade_never_steps_back(fade, fewer, more)
         fades_keep_their_order(from, from, steps_left(fewer, fade), steps_left(more, fade))
       }
     }
@@ -148,8 +147,5 @@ proof fn easing_keeps_order(fewer: Step, more: Step) {
 
   claim 0 <= eased(fewer) <= eased(more) <= 1
 
-  if fewer < more {
-    prove 0 <= eased(fewer) <= eased(fewer + 1)
-    easing_keeps_order(fewer + 1, more)
-  }
+  if fewer < more { easing_keeps_order(fewer + 1, more) }
 }

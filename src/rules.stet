@@ -3,7 +3,7 @@
 import ./film { Settings, span }
 import ./glow { FadeFrames, level }
 import ./replay { drawn_entries, fits_in_memory, is_drawn, state_after, state_at }
-import ./timing { Timing, an_entry_is_neither_early_nor_late, frames_never_go_backwards }
+import ./timing { Timing, frames_never_go_backwards }
 import ./zone { Action }
 import ./zone_log { Entry, is_in_order }
 
@@ -58,10 +58,10 @@ pub proof fn a_released_zone_is_dark_from_the_end_of_its_fade_until_it_is_reserv
 
   if timing.time_of(frame) returns now and not follows(entries, at, :reserve, zone, now) {
     end = logged_by(entries, now)
-    an_entry_is_neither_early_nor_late(timing, entries[at].time, frame)
     fades_since_a_past_entry(entries, zone, at + 1)
     stays_released(entries, zone, at + 1, end)
     if state_after(entries[..end], zone).light is :fading(since, _) {
+      // The fade may be an earlier release's, which ends no later than this one's would.
       frames_never_go_backwards(timing, since, entries[at].time)
     }
   }
@@ -94,7 +94,6 @@ pub proof fn a_fade_lasts_exactly_its_frames(
   }
 
   if timing.time_of(frame) returns now and not follows(entries, at, :reserve, zone, now) {
-    an_entry_is_neither_early_nor_late(timing, entries[at].time, frame)
     stays_lit(entries, zone, reserved, at)
     stays_released(entries, zone, at + 1, logged_by(entries, now))
   }
@@ -117,7 +116,6 @@ pub proof fn a_reservation_lights_its_zone_until_the_next_release(
   }
 
   if timing.time_of(frame) returns now and not follows(entries, at, :release, zone, now) {
-    an_entry_is_neither_early_nor_late(timing, entries[at].time, frame)
     stays_lit(entries, zone, at, logged_by(entries, now))
   }
 }
@@ -142,7 +140,6 @@ pub proof fn only_a_reservation_lights_a_dark_zone(
   }
 
   if timing.time_of(dark) returns then and timing.time_of(later) returns now {
-    prove then <= now
     if state_at(entries, zone, then).light != :lit
         and not is_reserved_between(entries, zone, then, now) {
       stays_released(entries, zone, logged_by(entries, then), logged_by(entries, now))

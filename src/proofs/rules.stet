@@ -78,9 +78,7 @@ proof fn striking_out_keeps_earlier_states(entries: [Entry], zone: Int, now: Int
 
   if entries.last() is some(last) {
     if last.time <= now {
-      filter_all(entries, entry => entry.time <= now)
       filter_all(drawn_entries(entries), entry => entry.time <= now)
-      striking_out_keeps_state(entries, zone)
     } else {
       striking_out_keeps_earlier_states(entries[..entries.size - 1], zone, now)
     }
