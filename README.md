@@ -40,19 +40,49 @@ A release of a zone that nobody holds, a hold with no cart waiting and a line th
 each reported on standard error, with the line and its number, and aren't drawn.
 
 ## What's proved
-These hold for the entries once they've been read, and for the numbers that a frame is drawn from.
-- A frame's queues, held states and glow levels come from just the entries stamped at or before its
-  time, and from all of those.
-- A later timestamp never gets an earlier frame. Its frame is the first whose time isn't before it.
-- A release frees its zone at once. From the frame of the first release since a reservation, the glow
-  level is above zero for exactly `--fade` frames and then stays at zero, unless it's reserved again.
-- Nothing but a reservation lights a zone or restarts its fade.
-- A release of a zone that nobody holds, or a hold with no cart waiting, is always found and changes
-  no zone. No queue goes below zero.
+These are about the numbers that a frame is drawn from: each zone's queue, held state and glow level.
+They hold for any log, and for runs that don't panic. src/rules.stet has the rules about a whole log.
+
+**Time**
+- A frame shows just the entries stamped at or before its time, and all of those.
+- A later millisecond never gets an earlier frame. Its frame is the first whose time isn't before it.
+- A film starts at `--from` or its first drawn entry, and ends at `--to` or `--fade` frames after its
+  last. Without a window, no drawn entry and no fade is cut off.
+
+**Zones**
+- A release frees its zone from its own frame until the next hold.
+- A reservation lights its zone until the next release. From the frame of that release, the glow is
+  above zero for exactly `--fade` frames, and is then zero until the zone is reserved again.
+- A zone that's dark in one frame is only lit in a later one if it was reserved in between.
+- A lit zone's glow is set by its queue, and a longer queue's is never dimmer.
+- A fade starts from the queue at the release, however that drains, and never brightens. Of two fades
+  that start together, the one from the longer queue is never dimmer.
+- A queue is its drawn reservations less its drawn holds, and is never below zero.
+
+**Lines and reports**
+- Each line but a blank or a comment becomes one entry or is listed as unreadable, with its own
+  number. An entry has the action and the zone that its line names, and a line with a valid time,
+  action and zone is never refused. Entries are played in order of their milliseconds.
+- Each unreadable line, release of a zone that nobody holds, hold with no cart waiting and second hold
+  gets a report with its line's number, which says truly whether it's drawn. Nothing else gets one.
+- Striking out the entries that aren't drawn changes no frame, nor where the film starts or ends.
+
+**Files**
+- Before any frame is written, there's one write to standard error for each report.
+- The nth file that's saved is the picture drawn from frame n's numbers, and a film only counts as
+  written if each frame was saved. Without `--replace`, no old frame is removed.
 
 ## What's only tested
-- Reading the plan and the log, printing the reports, and where a film starts and ends.
-- That a longer queue never glows dimmer, and that a fade never brightens.
-- Turning the numbers into pixels: that only level zero is dark, and that no glow reaches into
-  another zone.
-- Writing the files, including two runs at once and a full disk.
+Tests run the whole command on generated logs, and compare it with a plain model (src/model.tests). They
+read the clock, names, counts, outlines and glows back from the saved files (src/viewer.tests).
+- Turning a written time into milliseconds, and the order of entries within one millisecond.
+- Reading the options and the plan, splitting a file into lines, and passing all of those on.
+- A report's wording and the line that it quotes, and the exit codes.
+- That each of the first 25 carts makes the glow brighter, and the shape of a fade.
+- Turning the numbers into pixels: the clock, the legend, the labels and the outlines; that only level
+  zero is dark; that a higher level dims no pixel; and that no glow reaches into another zone.
+- The files' names and format, which files `--replace` removes, two runs at once and a full disk.
+
+## What's checked as it runs
+Drawing outside the picture, asking for frames out of order and a number that overflows would each be a
+bug, and would stop the program with exit code 101. That they never happen is only tested.
