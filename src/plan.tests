@@ -37,3 +37,8 @@ test "zones may touch, but not share a cell" {
   expect mistake_in("floor 6 6\nzone A 2 2 2 2\nzone B {x} {y} 2 2")
     == if shares_a_cell { (3, :overlap) } else { none }
 }
+
+test "a comment needn't be UTF-8" {
+  expect parse([concat(["# K", [0xf6], "ln"])] + lines_of("floor 1 1\nzone A 0 0 1 1")).zones.size
+    == 1
+}

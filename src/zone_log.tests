@@ -64,3 +64,9 @@ test "a damaged line is either read or listed" (position: u8, new_byte: u8) {
   log = parse([line], two_zones())
   expect log.entries.size + log.unreadable.size == if line.trim().starts_with("#") { 0 } else { 1 }
 }
+
+test "a cart's name needn't be UTF-8" {
+  log = parse([concat(["5 release A K", [0xf6], "ln-7"])], two_zones())
+  expect log.unreadable == []
+  expect log.entries == [Entry { line_number: 1, time: 5, action: :release, zone: 0 }]
+}
