@@ -100,8 +100,8 @@ fn parse_entry(line: [u8], line_number: Int, plan: Plan) -> (Stamp, Entry) {
   }
 
   // A line is only refused if it has to be.
-  claim if is_utf8(line)
-      and line.word_list() is [time_word, action_word, zone_name, ..]
+  claim if line.word_list() is [time_word, action_word, zone_name, ..]
+      and is_utf8(time_word)
       and parse_stamp(time_word) is not none
       and (any action: Action { action.name.bytes == action_word })
       and plan.zones.any(zone => zone.name.bytes == zone_name) {
