@@ -56,9 +56,10 @@ pub fn Plan.find_zone(self, name: Str) -> Size? {
 }
 
 fn add_line(edit plan: Plan?, line: [u8]) {
-  text = line.utf8() else fail Mistake.not_utf8
+  trimmed = line.trim()
+  if trimmed.is_empty() or trimmed.starts_with("#") { return }
+  text = trimmed.utf8() else fail Mistake.not_utf8
   words = text.words().list()
-  if words.is_empty() or words[0].starts_with("#") { return }
 
   if edit plan is some(started) {
     match words {

@@ -108,14 +108,15 @@ fn parse_entry(line: [u8], line_number: Int, plan: Plan) -> (Stamp, Entry) {
     succeeds
   }
 
-  text = line.utf8() else fail Misprint.not_utf8
-  words = text.words().list()
+  words = line.words().list()
   [time_word, action_word, zone_name, ..] = words else fail Misprint.too_few_words
-  stamp = parse_stamp(time_word) else fail Misprint.bad_time
-  action = Action.from_name(action_word) else fail Misprint.unknown_action
-  zone = plan.find_zone(zone_name) else fail Misprint.unknown_zone
+  stamp = parse_stamp(text_of(time_word)) else fail Misprint.bad_time
+  action = Action.from_name(text_of(action_word)) else fail Misprint.unknown_action
+  zone = plan.find_zone(text_of(zone_name)) else fail Misprint.unknown_zone
   (stamp, Entry { line_number, time: stamp.time, action, zone })
 }
+
+fn text_of(word: [u8]) -> Str { word.utf8() else fail Misprint.not_utf8 }
 
 pub fn parse_stamp(word: Str) -> Stamp? {
   if word.to_int() is some(millis) { return Stamp { time: try Millis.of(millis) } }

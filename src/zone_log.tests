@@ -70,3 +70,10 @@ test "a cart's name needn't be UTF-8" {
   expect log.unreadable == []
   expect log.entries == [Entry { line_number: 1, time: 5, action: :release, zone: 0 }]
 }
+
+test "a time, an action and a zone do have to be UTF-8" {
+  var line = copy "5 release A".bytes
+  line[each(0, 2, 10)] = 0xf6
+  expect parse([line], two_zones()).unreadable
+    == [Unreadable { line_number: 1, misprint: :not_utf8 }]
+}
