@@ -24,6 +24,11 @@ test "a fraction of a millisecond rounds up, and still decides the order" {
   expect line_order(text) == [2, 1]
 }
 
+test "so does a fraction of a nanosecond" {
+  text = "1970-01-01T00:00:00.1000000002Z hold A\n1970-01-01T00:00:00.1000000001Z reserve A"
+  expect read(text).entries.map(entry => (entry.line_number, entry.time)) == [(2, 101), (1, 101)]
+}
+
 test "a leap second comes before the new day, and keeps its own order" {
   stamps = [
     "2017-01-01T00:00:00.100Z",
