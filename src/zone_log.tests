@@ -45,6 +45,69 @@ test "a leap second comes before the new day, and keeps its own order" {
   expect read(text).entries.map(entry => entry.time - 1_483_228_800_000) == [-1, 0, 0, 0, 0, 0, 100]
 }
 
+// The three seconds around a leap second, as two time zones write them.
+table Second | utc: Str              | berlin: Str {
+  before     | "2016-12-31T23:59:59" | "2017-01-01T00:59:59"
+  leap       | "2016-12-31T23:59:60" | "2017-01-01T00:59:60"
+  after      | "2017-01-01T00:00:00" | "2017-01-01T01:00:00"
+}
+
+const new_year = 1_483_228_800_000
+
+// Runs of one digit make ties and near ties common, at any depth.
+table Digit | text: Str {
+  zero      | "0"
+  one       | "1"
+  nine      | "9"
+}
+
+type RunLength = Int where 1 <= it <= 10
+type Runs = List<(Digit, RunLength)> where it.size <= 3
+
+data Written { second: Second, runs: Runs, is_in_berlin: Bool }
+
+fn Written.fraction(self) -> Text {
+  @runs.map(((digit, length)) => digit.text.repeat(length)).join("")
+}
+
+fn Written.line(self) -> Text {
+  fraction = if @runs.is_empty() { "" } else { ".{@fraction()}" }
+  stamp = if @is_in_berlin {
+    "{@second.berlin}{fraction}+01:00"
+  } else {
+    "{@second.utc}{fraction}Z"
+  }
+
+  "{stamp} reserve A"
+}
+
+// The exact time since the first of the three seconds began.
+const ticks_per_ms = i128(10.pow(18)) * 10.pow(9)
+
+fn Written.ticks(self) -> i128 {
+  var ticks = i128(Int(@second))
+  for digit in @fraction().pad_end(30, '0').bytes { ticks = ticks * 10 + i128(digit - '0') }
+  ticks
+}
+
+test "stamps play in their true order, each at the first millisecond that isn't before it" (
+  stamps: List<Written>,
+) {
+  entries = read(stamps.map(stamp => stamp.line()).join("\n")).entries
+  expect entries.map(entry => entry.line_number - 1)
+    == List.filled_by(stamps.size, at => at).sorted_by(at => stamps[at].ticks())
+
+  for entry in entries {
+    ticks = stamps[entry.line_number - 1].ticks()
+    since_midnight = i128(entry.time - new_year)
+    match stamps[entry.line_number - 1].second {
+      :before => expect 0 <= (since_midnight + 1000) * ticks_per_ms - ticks < ticks_per_ms
+      :leap => expect since_midnight == 0
+      :after => expect 0 <= (since_midnight + 2000) * ticks_per_ms - ticks < ticks_per_ms
+    }
+  }
+}
+
 table BadLine  | text: Str                          | misprint: Misprint {
   cut_short    | "5 hold"                           | :too_few_words
   no_offset    | "2027-01-07T08:00:00 hold A"       | :bad_time
