@@ -23,7 +23,6 @@
 ## Other rules
 - Lines may be out of order. They're played in order of time, and ties keep the log's order.
 - A stamp between two milliseconds counts as the later one. So does a time in `--from` or `--to`.
-  Digits after the ninth of a fraction are ignored.
 - A stamp in a leap second counts as the midnight that ends it, and is played in its true order.
 - Frame n's time is the start plus n / fps seconds, rounded down to a millisecond. The clock is in UTC.
 - A film starts at the first entry that's drawn, and ends `--fade` frames after the last. A log with

@@ -20,12 +20,17 @@ pub data Unreadable { line_number: Int, misprint: Misprint }
 // The entries are in order of time, and in the log's order where their stamps are equal.
 pub data ZoneLog { entries: List<Entry>, unreadable: List<Unreadable> }
 
-// A stamp between two milliseconds counts as the later one, so that no frame shows it early.
-// So does one in a leap second. `nanos_early` is how much that added.
-pub data Stamp { time: Millis, nanos_early: Int = 0, is_leap: Bool = false }
+// A stamp between two milliseconds counts as the later one, so that no frame shows it early. One in
+// a leap second counts as the midnight that ends it. The other fields keep its exact order.
+pub data Stamp {
+  time: Millis,
+  seconds: Int,  // A leap second has the same number as the second after it.
+  is_leap: Bool = false,
+  nanos: Int,
+  finer_digits: Text = "",
+}
 
-// Of the stamps that count as one millisecond, the exact ones are last, just after any leap second.
-fn Stamp.order(self) -> (Bool, Bool, Int) { (@nanos_early == 0, @is_leap, -@nanos_early) }
+fn Stamp.order(self) -> (Int, Bool, Int, Str) { (@seconds, not @is_leap, @nanos, @finer_digits) }
 
 pub spec fn is_in_order(entries: [Entry]) -> Bool {
   every i in 0..entries.size {
@@ -119,28 +124,36 @@ fn parse_entry(line: [u8], line_number: Int, plan: Plan) -> (Stamp, Entry) {
 fn text_of(word: [u8]) -> Str { word.utf8() else fail Misprint.not_utf8 }
 
 pub fn parse_stamp(word: Str) -> Stamp? {
-  if word.to_int() is some(millis) { return Stamp { time: try Millis.of(millis) } }
-  timestamp = time.Timestamp.parse(word) catch _ { return none }
-  (seconds, nanos) = timestamp.to_parts()
-
-  // 23:59:60.9 is parsed as 00:00:00.9, which would put it after entries that were logged later.
-  if word.slice(17, 19) == "60" {
+  if word.to_int() is some(millis) {
     return Stamp {
-      time: try Millis.of(seconds * 1000),
-      nanos_early: 1_000_000_000 - nanos,
-      is_leap: true,
+      time: try Millis.of(millis),
+      seconds: millis.floor_div(1000),
+      nanos: millis.floor_mod(1000) * 1_000_000,
     }
   }
 
-  round_up(seconds, nanos)
+  // This drops a fraction's digits after the ninth, and reads 23:59:60.9 as 00:00:00.9.
+  timestamp = time.Timestamp.parse(word) catch _ { return none }
+  (seconds, nanos) = timestamp.to_parts()
+  finer_digits = digits_after_ninth(word)
+  is_leap = word.slice(17, 19) == "60"
+  whole_nanos = if is_leap { 0 } else if finer_digits.is_empty() { nanos } else { nanos + 1 }
+  Stamp { time: try round_up(seconds, whole_nanos), seconds, is_leap, nanos, finer_digits }
 }
 
-fn round_up(seconds: Int, nanos: Int) -> Stamp? {
-  claim if result is some(stamp) {
-    0 <= stamp.nanos_early < 1_000_000
-      and stamp.time * 1_000_000 - stamp.nanos_early == seconds * 1_000_000_000 + nanos
+const digits = ascii_set("0123456789")
+
+// They have no zeros at the end, so that their order as text is their order as fractions.
+fn digits_after_ninth(timestamp: Str) -> Str {
+  (_, some(rest)) = timestamp.cut('.') else return ""
+  length = rest.skip(0, digits)
+  if length > 9 { rest[9..length].trim_end_chars("0") } else { "" }
+}
+
+fn round_up(seconds: Int, nanos: Int) -> Millis? {
+  claim if result is some(millis) {
+    0 <= millis * 1_000_000 - (seconds * 1_000_000_000 + nanos) < 1_000_000
   }
 
-  millis = nanos.ceil_div(1_000_000)
-  Stamp { time: try Millis.of(seconds * 1000 + millis), nanos_early: millis * 1_000_000 - nanos }
+  Millis.of(seconds * 1000 + nanos.ceil_div(1_000_000))
 }

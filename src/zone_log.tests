@@ -15,6 +15,7 @@ test "an entry has a time, an action and a zone" {
 
 test "entries are sorted by time, and ties keep the log's order" {
   expect line_order("9 hold A\n5 release A\n5 reserve A\n-1 hold B\n5 hold A") == [4, 2, 3, 5, 1]
+  expect line_order("-1 hold A\n1969-12-31T23:59:59.999Z hold A\n-1 hold A") == [1, 2, 3]
   expect line_order("5 hold B\n5 hold A\n".repeat(50)) == List.filled_by(100, index => index + 1)
 }
 
