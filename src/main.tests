@@ -1,7 +1,7 @@
 // These tests run the real main on a simulated machine.
 import server/scenarios {
   CommandResult, check_concurrent, read_file, read_file_bytes, run_command, set_disk_fault,
-  write_file,
+  start_command, write_file,
 }
 import ./canvas { Rect }
 import ./film { Look }
@@ -158,6 +158,18 @@ test "a full disk is an error" with scenarios {
     result = render("log -o film")
     expect result.exit_code == 3
     expect result.stderr.starts_with("zone-film: the film is incomplete: ")
+  })
+}
+
+test "a film is replaced even if nobody reads the summary" with scenarios {
+  with_tool(() => {
+    expect render("log -o film").exit_code == 0
+    earlier = frames_in("film")
+
+    process = start_command("plan log -o film --scale 8 --fade 3 --replace")
+    process.close_output()
+    expect process.wait_for_exit(10s) == 0
+    expect frames_in("film") == earlier
   })
 }
 
