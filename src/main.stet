@@ -101,9 +101,12 @@ fn write_film(edit film: Film, painter: Painter, folder: Path, may_replace: Bool
   _lock = io.lock("{folder}/")  // Two runs at once would mix their frames.
   clear_old_frames(folder, may_replace)
 
-  // This comes first, so that there's time to stop a film that would fill the disk.
-  Console.print(summary(film, painter))
-  _ = Stdout.flush()
+  // This comes first, so that there's time to stop a film that would fill the disk. The film is
+  // still wanted if nobody can read it, as after `| head`.
+  io.write_stdout("{summary(film, painter)}\n") catch e {
+    Log.line("zone-film: the summary wasn't printed: {e}")
+  }
+
   for frame in 0..film.frame_count {
     // A frame can be made again, so it isn't worth waiting for the disk.
     ppm = painter.draw(film.scene(frame)).ppm()
