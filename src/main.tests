@@ -191,6 +191,18 @@ test "an earlier film is kept, unless it's to be replaced" with scenarios {
   })
 }
 
+test "a log with a frame's name isn't replaced" with scenarios {
+  with_tool(() => {
+    expect render("log -o film").exit_code == 0
+    write_file("film/frame_000003.ppm", one_visit)
+    earlier = frames_in("film")
+    result = render("film/frame_000003.ppm -o film --replace")
+    expect read_file_bytes("film/frame_000003.ppm") == copy one_visit.bytes
+    expect result == refusal("--replace would remove the plan or the log, which has a frame's name")
+    expect frames_in("film") == earlier
+  })
+}
+
 test "two runs at once don't mix their frames" with scenarios {
   command = "plan log -o film --scale 8 {each("", "--replace")}"
   with_tool(() => check_concurrent("{command} --to 1100", "{command} --from 1200 --to 1200"))
