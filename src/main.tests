@@ -1,7 +1,8 @@
 // These tests run the real main on a simulated machine.
+import file_details
 import server/scenarios {
-  CommandResult, check_concurrent, read_file, read_file_bytes, run_command, set_disk_fault,
-  start_command, write_file,
+  CommandResult, check_concurrent, main_host, read_file, read_file_bytes, run_command,
+  set_disk_fault, start_command, write_file,
 }
 import ./canvas { Rect }
 import ./film { Look }
@@ -200,6 +201,29 @@ test "a log with a frame's name isn't replaced" with scenarios {
     expect read_file_bytes("film/frame_000003.ppm") == copy one_visit.bytes
     expect result == refusal("--replace would remove the plan or the log, which has a frame's name")
     expect frames_in("film") == earlier
+  })
+}
+
+fn make_link(target: Path, at: Path) {
+  main_host().run_function(() => file_details.make_symlink(target, at) catch e { panic("{e}") })
+}
+
+test "a run never changes its plan or its log, wherever they are and however they're named"
+    with scenarios {
+  is_plan = each(true, false)
+  name = each("input", "frame_000000.ppm", "frame_000009.ppm")
+  input = each("film/{name}", "./film/../film/{name}", "other/{name}", "shortcut")
+  folder = each("film", "other")
+  option = each("", "--replace")
+  with_tool(() => {
+    text = if is_plan { two_zones_text } else { one_visit }
+    write_file("film/{name}", text)
+    make_link("film", "other")
+    make_link(system.any_path("film/{name}"), "shortcut")
+    files = if is_plan { "{input} log" } else { "plan {input}" }
+    result = run_command("{files} -o {folder} --scale 8 --to 1000 {option}")
+    expect read_file_bytes("film/{name}") == copy text.bytes
+    expect result.exit_code == if name == "input" { 0 } else { 2 }
   })
 }
 
