@@ -38,4 +38,5 @@
 - A cell is at least 8 pixels across, and the floor at most 16,000, so a plan has at most 2,000 cells
   each way. Without `--scale`, the floor is fitted to 1280 by 720 pixels if it can be.
 - A folder that already has frames is refused. `--replace` first removes them, and nothing else.
-  A second run on the same folder waits for the first.
+  It's refused if the plan or the log is one of those files. A second run on the same folder
+  waits for the first.

@@ -42,19 +42,17 @@ fn time_option(name: Str, value: Text?) -> Millis? {
   stamp.time
 }
 
-fn read_lines(file: cli.File) -> List<List<u8>> {
+fn read_lines(path: Path) -> List<List<u8>> {
   var lines = List<List<u8>>()
-  io.reader(file.path()).each_line(line => lines.push(copy line)) catch e {
-    fail Failure.bad_input("{e}")
-  }
+  io.reader(path).each_line(line => lines.push(copy line)) catch e { fail Failure.bad_input("{e}") }
 
   lines
 }
 
-fn read_plan(file: cli.File) -> Plan {
-  lines = read_lines(file)
+fn read_plan(options: Options) -> Plan {
+  lines = read_lines(options.plan.path())
   plan.parse(lines) catch e {
-    fail Failure.bad_input("{file.text()}: line {e.line_number}: {e.mistake.message}")
+    fail Failure.bad_input("{options.plan.text()}: line {e.line_number}: {e.mistake.message}")
   }
 }
 
@@ -68,20 +66,26 @@ fn is_frame_name(name: Str) -> Bool {
 }
 
 // The frames left from a longer film would play on as if they were part of this one.
-fn clear_old_frames(folder: Path, may_replace: Bool) {
-  claim if not may_replace { io.remove never called }
+fn clear_old_frames(options: Options) {
+  claim if not options.replace { io.remove never called }
 
-  for name in io.list_names(folder) {
-    if not is_frame_name(name) { continue }
-    if not may_replace {
-      fail Failure.bad_input("the folder already has frames: choose another, or add --replace")
-    }
-
-    io.remove("{folder}/{name}", durable: false)
+  folder = options.out.path()
+  frames = io.list(folder).filter(entry => is_frame_name(entry.name))
+  if frames.is_empty() { return }
+  if not options.replace {
+    fail Failure.bad_input("the folder already has frames: choose another, or add --replace")
   }
+
+  for input in [options.plan.path(), options.log.path()] {
+    if io.stat(input) is some(stat) and frames.any(frame => frame.stat.is_same_file(stat)) {
+      fail Failure.bad_input("--replace would remove the plan or the log, which has a frame's name")
+    }
+  }
+
+  for frame in frames { io.remove("{folder}/{frame.name}", durable: false) }
 }
 
-fn write_film(edit film: Film, painter: Painter, folder: Path, may_replace: Bool) {
+fn write_film(edit film: Film, painter: Painter, options: Options) {
   // A film that's missing a frame is never passed off as whole.
   claim if succeeds {
     io.save never failed and io.save.calls.size == max(old film.frame_count, 0)
@@ -91,15 +95,16 @@ fn write_film(edit film: Film, painter: Painter, folder: Path, may_replace: Bool
   claim before io.save(path, bytes, _) {
     last Film.scene(_, frame) returned scene
       and frame == io.save.calls.size
-      and path == frame_path(folder, frame)
+      and path == frame_path(options.out.path(), frame)
       and last Painter.draw(_, drawn) returned picture
       and drawn == scene
       and bytes == picture.ppm()
   }
 
+  folder = options.out.path()
   io.make_folders(folder)
   _lock = io.lock("{folder}/")  // Two runs at once would mix their frames.
-  clear_old_frames(folder, may_replace)
+  clear_old_frames(options)
 
   // This comes first, so that there's time to stop a film that would fill the disk. The film is
   // still wanted if nobody can read it, as after `| head`.
@@ -123,7 +128,7 @@ fn summary(film: Film, painter: Painter) -> Text {
 // Returns whether any of the log's lines were reported.
 fn run(options: Options) -> Bool {
   // No frame is written until there's been a line on standard error for each report.
-  claim before write_film(_, _, _, _) {
+  claim before write_film(_, _, _) {
     last reports.list(_, _) returned listed and io.print_error.calls.size == listed.size
   }
 
@@ -138,14 +143,14 @@ fn run(options: Options) -> Bool {
     to: time_option("--to", options.to),
   }
 
-  floor_plan = read_plan(options.plan)
+  floor_plan = read_plan(options)
   painter = Painter.new(floor_plan, options.scale else picture.fitting_scale(floor_plan)) catch _ {
     fail Failure.bad_input(
       "at this --scale the floor is over {picture.max_floor_side} pixels across"
     )
   }
 
-  lines = read_lines(options.log)
+  lines = read_lines(options.log.path())
   log = zone_log.parse(lines, floor_plan)
   reported = reports.list(log, floor_plan.zones.size)
   for report in reported { io.print_error("{options.log.text()}: {report.text(lines)}") }
@@ -154,7 +159,7 @@ fn run(options: Options) -> Bool {
     fail Failure.bad_input(e.message)
   }
 
-  write_film(edit movie, painter, options.out.path(), options.replace) catch io.Error(e) {
+  write_film(edit movie, painter, options) catch io.Error(e) {
     fail Failure.write_failed("the film is incomplete: {e.text()}")
   }
 

@@ -227,6 +227,16 @@ test "a run never changes its plan or its log, wherever they are and however the
   })
 }
 
+test "an old frame that's a link is replaced, and what it led to is kept" with scenarios {
+  with_tool(() => {
+    write_file("film/notes.txt", "mine")
+    make_link(each("../log", "notes.txt", "nowhere"), "film/frame_000000.ppm")
+    expect render("log -o film --replace").exit_code == 0
+    expect read_file("log") == one_visit and read_file("film/notes.txt") == "mine"
+    expect frames_in("film").size == 7
+  })
+}
+
 test "two runs at once don't mix their frames" with scenarios {
   command = "plan log -o film --scale 8 {each("", "--replace")}"
   with_tool(() => check_concurrent("{command} --to 1100", "{command} --from 1200 --to 1200"))
