@@ -124,6 +124,14 @@ test "no bytes in a comment, or after a zone, change the film" (bytes: List<u8>)
   })
 }
 
+test "a log whose lines end in a carriage return is read to its end" with scenarios {
+  with_tool(() => {
+    write_file("log", one_visit.replace("\n", "\r"))
+    expect render("log -o film")
+      == CommandResult { stdout: "7 frames of 480x128 pixels, 184.3 kB each\n" }
+  })
+}
+
 test "a second hold is reported, and drawn" with scenarios {
   with_tool(() => {
     write_file("twice", "0 reserve A\n0 reserve A\n0 hold A\n0 hold A\n")
