@@ -132,6 +132,35 @@ test "a log whose lines end in a carriage return is read to its end" with scenar
   })
 }
 
+// The last is what CR LF becomes when it's converted again.
+table Ending | text: Str {
+  lf         | "\n"
+  cr_lf      | "\r\n"
+  cr         | "\r"
+  cr_cr_lf   | "\r\r\n"
+}
+
+fn with_endings(text: Str, endings: [Ending]) -> Text {
+  var ended = ""
+  for at, line in text.lines() { ended.add(line + endings[at].text) }
+  ended
+}
+
+test "any mix of line endings gives the same film and reports" (endings: [Ending; 5])
+    with scenarios {
+  log = "# Day shift\n1000 reserve A cart-1\n1000 release B\n1100 hold A\n1100 rele\n"
+  with_tool(() => {
+    write_file("log", log)
+    expected = render("log -o usual")
+    expect expected.stderr.lines().size == 2
+
+    write_file("plan", with_endings(two_zones_text, endings))
+    write_file("log", with_endings(log, endings))
+    expect render("log -o mixed") == expected
+    expect frames_in("mixed") == frames_in("usual")
+  })
+}
+
 test "a second hold is reported, and drawn" with scenarios {
   with_tool(() => {
     write_file("twice", "0 reserve A\n0 reserve A\n0 hold A\n0 hold A\n")
