@@ -17,7 +17,8 @@ options or the files can't be used, and 3 if the film couldn't be written.
 
 ## The floor plan
 Sizes are in whole grid cells, from the top left corner. Racks are only scenery, and zones may not
-overlap. In both files, blank lines and lines that begin with `#` are skipped.
+overlap. In both files, a line ends with LF, CR LF or CR, and blank lines and lines that begin with
+`#` are skipped.
 
     floor WIDTH HEIGHT
     rack X Y WIDTH HEIGHT

@@ -42,9 +42,14 @@ fn time_option(name: Str, value: Text?) -> Millis? {
   stamp.time
 }
 
+// A lone CR ends a line too, or the entries after it would be skipped as a remark on the first.
 fn read_lines(path: Path) -> List<List<u8>> {
   var lines = List<List<u8>>()
-  io.reader(path).each_line(line => lines.push(copy line)) catch e { fail Failure.bad_input("{e}") }
+  io.reader(path).each_line(text => {
+    for line in text.trim_end_chars("\r").split('\r') { lines.push(copy line) }
+  }) catch e {
+    fail Failure.bad_input("{e}")
+  }
 
   lines
 }
