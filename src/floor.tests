@@ -125,6 +125,7 @@ test labels {
   120, 60, "Dock-1", 10 => "DOCK-1 =10"
   120, 20, "Dock-1", 25 => "DOCK-1 25"
   40, 40, "Dock-1", 2   => "|| 2"
+  24, 24, "A", 2        => "A 2"
   24, 24, "A", 100      => "A"
   120, 8, "A", 1        => ""
 }
