@@ -162,6 +162,11 @@ test "a label is exact, or else it's left out" (
   expect digits.size > 0 or queue == 0 or height < 15 or width < 6 * "{queue}".size + 14
 }
 
+test "no count looks negative, in a zone of any width" {
+  width = each(8..=130)
+  expect not labels(width, each(24, 60), "A", each(2, 9, 10, 100)).has('-')
+}
+
 type Side = Int where 1 <= it <= 5
 type SmallScale = Int where 8 <= it <= 30
 type Digits = Int where 0 <= it <= 12

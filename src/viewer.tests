@@ -20,8 +20,8 @@ pub fn Image.color_at(self, x: Int, y: Int) -> Color {
 
 pub data Word { text: Text, bounds: Rect }
 
-// All that's written in this color, line by line. A cart's box reads as |, a bar as = and any
-// other mark as *.
+// All that's written in this color, line by line. A cart's box reads as |, a bar as =, one
+// that's too stubby to tell from a minus sign as -, and any other mark as *.
 pub fn Image.words(self, area: Rect, color: Color) -> List<Word> {
   var words = List<Word>()
   for line in @rows(area, color) {
@@ -112,5 +112,6 @@ fn draw_glyphs() -> Map<Shape, Char> {
 fn character_of(shape: Shape) -> Char {
   if glyphs.get(shape) is some(character) { return character }
   if shape.any(row => row.has(false)) { return '*' }
-  if [font.height - 2, 2 * font.height - 2].has(shape.size) { '|' } else { '=' }
+  if [font.height - 2, 2 * font.height - 2].has(shape.size) { return '|' }
+  if shape[0].size < 3 * shape.size { '-' } else { '=' }
 }
