@@ -35,6 +35,8 @@
   reservation in between neither restarts nor lengthens it.
 - Zone names are case-sensitive, but are drawn in capitals, with `?` for a character that the font
   lacks. A name or a count that doesn't fit in its zone is left out.
+- Each waiting cart gets a box beside the count. If they don't all fit they become one bar, which is
+  left out where there isn't room for three boxes.
 - A cell is at least 8 pixels across, and the floor at most 16,000, so a plan has at most 2,000 cells
   each way. Without `--scale`, the floor is fitted to 1280 by 720 pixels if it can be.
 - A folder that already has frames is refused. `--replace` first removes them, and nothing else.

@@ -143,13 +143,16 @@ pub fn draw_label(edit canvas: Canvas, text: Str, left: Int, top: Int, size: Int
 }
 
 // One box for each waiting cart. If they don't all fit they merge into a bar, since a reviewer
-// would count the boxes that did.
+// would count the boxes that did. A short bar is left out, since it looks like a minus sign.
 fn draw_carts(edit canvas: Canvas, row: Rect, queue: Int, size: Int) {
   pitch = 5 * size
-  if row.width() < pitch { return }
-  if queue > row.width() / pitch { return draw_box(edit canvas, row.inset(size)) }
-  for cart in 0..queue {
-    draw_box(edit canvas, Rect.at(row.left + cart * pitch, row.top, 4 * size, row.height()))
+  room_for = row.width() / pitch
+  if queue <= room_for {
+    for cart in 0..queue {
+      draw_box(edit canvas, Rect.at(row.left + cart * pitch, row.top, 4 * size, row.height()))
+    }
+  } else if room_for >= 3 {
+    draw_box(edit canvas, row.inset(size))
   }
 }
 
