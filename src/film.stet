@@ -85,6 +85,7 @@ pub fn Film.scene(edit self, frame: Int) -> Scene {
 
   claim result.time == @timing.time_of(frame) and result.zones.size == @replay.zones.size
   claim @replay.entries == old @replay.entries and @timing == old @timing and @fade == old @fade
+  claim @replay.zones.size == old @replay.zones.size
   claim every index, shown in result.zones {
     shown == look(state_at(@replay.entries, index, result.time), @timing, @fade, frame)
   }

@@ -74,6 +74,13 @@ fn is_frame_name(name: Str) -> Bool {
 fn clear_old_frames(options: Options) {
   claim if not options.replace { io.remove never called }
 
+  // Without --replace, a folder is only accepted if it has no frame that could be overwritten.
+  claim if succeeds and not options.replace {
+    last io.list(listed) returned entries
+      and listed == options.out.path()
+      and not entries.any(entry => is_frame_name(entry.name))
+  }
+
   folder = options.out.path()
   frames = io.list(folder).filter(entry => is_frame_name(entry.name))
   if frames.is_empty() { return }
@@ -105,6 +112,11 @@ fn write_film(edit film: Film, painter: Painter, options: Options) {
       and drawn == scene
       and bytes == picture.ppm()
   }
+
+  // The old frames are dealt with first, and as the options ask.
+  claim before io.save(_, _, _) { clear_old_frames(options) returned _ }
+  claim if not options.replace { io.remove never called }
+  claim never uses files except [files.read, io.make_folders, io.lock, io.remove, io.save]
 
   folder = options.out.path()
   io.make_folders(folder)
@@ -140,6 +152,10 @@ fn run(options: Options) -> Bool {
   claim if succeeds {
     last reports.list(_, _) returned listed and result == (listed.size > 0)
   }
+
+  // Files are only changed by write_film, and it gets the options that were given.
+  claim before write_film(_, _, given) { given == options }
+  claim never uses files except [files.read, write_film]
 
   settings = Settings {
     rate: options.fps.units,
