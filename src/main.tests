@@ -381,3 +381,19 @@ test "the saved frames and the reports match the model" (
 ) with scenarios {
   with_tool(() => expect_the_models_film(visits_of(bursts), fps, u32(fade), from, to))
 }
+
+const example_floor: [u8] = embed "../example/floor.txt"
+const example_log: [u8] = embed "../example/jam.log"
+
+test "the example's crossing is held, with seven carts waiting, at the height of its jam"
+    with scenarios {
+  with_tool(() => {
+    write_file("plan", example_floor)
+    write_file("log", example_log)
+    expect render("log -o film --from 2027-01-07T08:15:07Z --to 2027-01-07T08:15:07Z")
+      == CommandResult { stdout: "1 frame of 512x336 pixels, 516.1 kB each\n" }
+    crossing = Rect.at(29 * 8, 40 + 13 * 8, 6 * 8, 6 * 8)
+    look = Look { glow: 182, queue: 7, is_held: true }
+    expect_to_show(Image.of(frames_in("film")[0]), crossing, "CROSS", look)
+  })
+}
