@@ -4,19 +4,27 @@
 - **Should a zone go dark while carts still wait for it?** The spec says that a released zone never
   lights again until a new reservation, and also that its glow follows its queue. The two disagree
   when a zone is released with carts in its queue. The first rule wins: the zone fades, and the next
-  cart's hold doesn't light it. Its outline and its count of waiting carts still show the jam.
+  cart's hold doesn't light it. Its count of waiting carts still shows the jam, if the zone is big
+  enough for one. The example's crossing is dark at 08:15:09.900, with five carts waiting. The
+  alternative is to fade only when a release leaves the queue empty.
 - **What does a hold of a zone that's already held mean?** The spec doesn't list it among the entries
   that are never drawn. It's drawn (a cart leaves the queue, and the zone stays held), and it's also
-  reported, since it may be the very incident. The first release then frees the zone.
+  reported, since it may be the very incident. The first release then frees the zone, so the
+  second cart's release is reported too. The alternative is to count the holders.
+- **Should a film have a greatest length?** It has none. One stray stamp, such as a `0` among this
+  year's, asks for billions of frames. Their number is printed first, and then they're written until
+  the disk is full. The alternative is to refuse a very long film unless `--from` and `--to` are given.
 - **What do the controller's log and the floor plan look like?** The spec gives no formats, so
-  README.md defines them.
+  README.md defines them. As all after the zone is ignored, an entry that's run into the line before
+  it can be lost with no report. Knowing what the controller writes there would let that be checked.
 
 ## Rules that must always hold
 1. A frame never shows anything that was logged after its time, and it shows all that was logged by then.
 2. A later timestamp never gets an earlier frame.
 3. A release frees its zone at once, and the glow is dark after exactly the chosen number of fade frames.
 4. A released zone never lights up again until someone reserves it.
-5. A longer queue never glows dimmer than a shorter one.
+5. Of two zones that aren't fading or dark, the one with the longer queue never glows dimmer. Nor does
+   it of two that began to fade together.
 6. A release of a zone that nobody holds, or a hold that would take a queue below zero, is reported
    with its log line and changes no frame.
 
@@ -42,3 +50,6 @@
 - A folder that already has frames is refused. `--replace` first removes them, and nothing else.
   It's refused if the plan or the log is one of those files. A second run on the same folder
   waits for the first.
+- A run that's killed or fails leaves the frames that it had saved, and perhaps one hidden temporary
+  file. Frames aren't synced to the disk, so a power cut just after a run can damage them.
+- If the film's size can't be printed, that's said on standard error, and the film is still written.

@@ -25,8 +25,8 @@ overlap. In both files, a line ends with LF, CR LF or CR, and blank lines and li
     zone NAME X Y WIDTH HEIGHT
 
 ## The log
-Each line is `TIME ACTION ZONE`. The time is an RFC 3339 timestamp, or whole milliseconds since 1970.
-Anything after the zone, such as a cart's name, is ignored.
+Each line is `TIME ACTION ZONE`. The time is an RFC 3339 timestamp with no space in it, or whole
+milliseconds since 1970. Anything after the zone, such as a cart's name, is ignored.
 
     2027-01-07T08:15:01.811Z reserve CROSS cart-2
     2027-01-07T08:15:01.951Z hold CROSS cart-2
@@ -71,7 +71,8 @@ They hold for any log, and for runs that don't panic. src/rules.stet has the rul
 **Files**
 - Before any frame is written, there's one write to standard error for each report.
 - The nth file that's saved is the picture drawn from frame n's numbers, and a film only counts as
-  written if each frame was saved. Without `--replace`, no old frame is removed.
+  written if each frame was saved.
+- Without `--replace`, no file is removed, and no frame is saved unless the folder's listing had none.
 
 ## What's only tested
 Tests run the whole command on generated logs, and compare it with a plain model (src/model.tests). They
@@ -82,7 +83,8 @@ read the clock, names, counts, outlines and glows back from the saved files (src
 - That each of the first 25 carts makes the glow brighter, and the shape of a fade.
 - Turning the numbers into pixels: the clock, the legend, the labels and the outlines; that only level
   zero is dark; that a higher level dims no pixel; and that no glow reaches into another zone.
-- The files' names and format, which files `--replace` removes, two runs at once and a full disk.
+- The files' names and format, which files `--replace` removes, and that it spares the plan and the log.
+- Two runs at once, a full disk, and a standard output or error that can't be written.
 
 ## What's checked as it runs
 Drawing outside the picture, asking for frames out of order and a number that overflows would each be a
