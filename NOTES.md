@@ -1,22 +1,9 @@
 # Notes
 
 ## Open questions about the spec
-- **Should a zone go dark while carts still wait for it?** The spec says that a released zone never
-  lights again until a new reservation, and also that its glow follows its queue. The two disagree
-  when a zone is released with carts in its queue. The first rule wins: the zone fades, and the next
-  cart's hold doesn't light it. Its count of waiting carts still shows the jam, if the zone is big
-  enough for one. The example's crossing is dark at 08:15:09.900, with five carts waiting. The
-  alternative is to fade only when a release leaves the queue empty.
-- **What does a hold of a zone that's already held mean?** The spec doesn't list it among the entries
-  that are never drawn. It's drawn (a cart leaves the queue, and the zone stays held), and it's also
-  reported, since it may be the very incident. The first release then frees the zone, so the
-  second cart's release is reported too. The alternative is to count the holders.
 - **Should a film have a greatest length?** It has none. One stray stamp, such as a `0` among this
   year's, asks for billions of frames. Their number is printed first, and then they're written until
   the disk is full. The alternative is to refuse a very long film unless `--from` and `--to` are given.
-- **What do the controller's log and the floor plan look like?** The spec gives no formats, so
-  README.md defines them. As all after the zone is ignored, an entry that's run into the line before
-  it can be lost with no report. Knowing what the controller writes there would let that be checked.
 
 ## Rules that must always hold
 1. A frame never shows anything that was logged after its time, and it shows all that was logged by then.
@@ -29,6 +16,11 @@
    with its log line and changes no frame.
 
 ## Other rules
+- The log and the floor plan have the formats that README.md gives.
+- A zone that's released with carts waiting goes dark until its next reservation. The next cart's hold
+  doesn't light it, and its count still shows the queue.
+- A hold of a held zone is drawn and reported. Holders aren't counted, so the first release frees the
+  zone, and the second cart's release is reported too.
 - Lines may be out of order. They're played in order of time, and ties keep the log's order.
 - A stamp between two milliseconds counts as the later one. So does a time in `--from` or `--to`.
 - A stamp in a leap second counts as the midnight that ends it, and is played in its true order.
