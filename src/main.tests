@@ -190,6 +190,44 @@ test "input that can't be used writes nothing" with scenarios {
   })
 }
 
+const two_bays = "floor 8 4\nzone A 0 0 4 4\nzone PACK 4 0 4 4\n"
+const cart_visit = "1000 reserve A cart-1\n1100 hold A cart-1\n1500 release A cart-1\n"
+
+const reset_clock = """
+  2027-01-07T08:00:00Z reserve A c1
+  2027-01-07T08:00:01Z hold A c1
+  0 reserve PACK c2
+  2027-01-07T08:00:02Z release A c1
+  """
+
+fn film_bays(log: Str, options: Str = "") -> CommandResult {
+  write_file("plan", two_bays)
+  write_file("log", log)
+  run_command("plan log --out film --scale 8 {options}")
+}
+
+fn too_long(frames: Str, limit: Str, ends: Str = "") -> CommandResult {
+  advice = "Narrow it with --from and --to, or raise --max-frames."
+  refusal("the film would have {frames} frames, and the limit is {limit}.{ends} {advice}")
+}
+
+test "a stray stamp or a wide window is refused, and doesn't fill the disk" with scenarios {
+  with_tool(() => {
+    set_disk_fault(:full, optional: true)  // This stops a film that does run away.
+    start = " Its first entry is line 3, at 1970-01-01T00:00:00.000Z."
+    end = " Its last entry is line 4, at 2027-01-07T08:00:02.000Z."
+    expect film_bays(reset_clock) == too_long("17,993,088,031", "10,000", start + end)
+    expect film_bays(cart_visit, "--from 0 --to 1000000") == too_long("10,001", "10,000")
+  })
+}
+
+test "a window leaves a stray stamp out" with scenarios {
+  with_tool(() => {
+    expect film_bays(reset_clock, "--from 2027-01-07T08:00:00Z")
+      == CommandResult { stdout: "31 frames of 480x112 pixels, 161.3 kB each\n" }
+  })
+}
+
 test "a full disk is an error" with scenarios {
   with_tool(() => {
     set_disk_fault(:full)
