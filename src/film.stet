@@ -6,9 +6,17 @@ import ./timing { Millis, Rate, Timing }
 import ./zone { Zone }
 import ./zone_log { Entry, is_in_order }
 
+pub type FrameLimit = Int where it >= 1, "must be at least 1"
+
 // Without `from`, the film starts at the first entry that's drawn. Without `to`, it ends `fade`
 // frames after the last, so that a final release reaches dark.
-pub data Settings { rate: Rate, fade: FadeFrames, from: Millis? = none, to: Millis? = none }
+pub data Settings {
+  rate: Rate,
+  fade: FadeFrames,
+  max_frames: FrameLimit,
+  from: Millis? = none,
+  to: Millis? = none,
+}
 
 // All that a frame's picture may depend on, besides the floor plan.
 pub data Scene { time: Millis, zones: List<Look> }

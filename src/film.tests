@@ -1,7 +1,7 @@
 import ./model { Burst, Soon, Visit, log_of, visits_of }
 import ./samples { lines_of, two_zones }
 
-const usual = Settings { rate: 10_000, fade: 3 }
+const usual = Settings { rate: 10_000, fade: 3, max_frames: 10_000 }
 
 fn scenes(log: Str, settings: Settings = usual) -> List<Scene> {
   var film = Film.new(zone_log.parse(lines_of(log), two_zones()).entries, 2, settings)
@@ -54,7 +54,7 @@ type Pace = Int where 2000 <= it <= 90_000
 
 // Follows one zone from frame to frame, as the spec words it, with a countdown for the fade.
 test "matches a simple model" (visits: List<Visit>, rate: Pace, fade: FewFrames) {
-  all = scenes(log_of(visits), Settings { rate, fade: u32(fade), from: 0, to: 1000 })
+  all = scenes(log_of(visits), Settings { ..usual, rate, fade: u32(fade), from: 0, to: 1000 })
   expect all.size == (1001 * rate - 1) / 1_000_000 + 1
 
   var queue = 0, is_held = false, is_reserved = false, countdown = 0
@@ -94,25 +94,29 @@ test "a film's start, length and brightness match the model's" (
   fade: FewFrames,
   from: Soon?,
   to: Soon?,
+  limit: FrameLimit,
 ) {
   visits = visits_of(bursts)
   settings = Settings {
     rate,
     fade: u32(fade),
+    max_frames: each(usual.max_frames, limit),
     from: from.map(time => time),
     to: to.map(time => time),
   }
 
   expected = model.film(visits, settings)
-  if expected.is_empty() {
+  if model.film(visits, Settings { ..settings, max_frames: Int.max_value() }).is_empty() {
     expect scenes(log_of(visits), settings) fails :nothing_to_draw | :ends_too_soon
+  } else if expected.is_empty() {
+    expect scenes(log_of(visits), settings) fails _
   } else {
     expect scenes(log_of(visits), settings) == expected
   }
 }
 
 test "cutting the log off changes no earlier frame" (visits: List<Visit>, rate: Pace, cut: Soon) {
-  settings = Settings { rate, fade: 3, from: 0, to: cut }
+  settings = Settings { ..usual, rate, from: 0, to: cut }
   expect scenes(log_of(visits.filter(visit => visit.time <= cut)), settings)
     == scenes(log_of(visits), settings)
 }

@@ -5,7 +5,7 @@ import cli
 import io
 import printf
 import system
-import ./film { Film, Settings }
+import ./film { Film, FrameLimit, Settings }
 import ./floor { Scale }
 import ./glow { FadeFrames }
 import ./picture { Painter }
@@ -20,13 +20,14 @@ type FramesPerSecond = Decimal(3) where 0 < it <= 1000, "must be from 0.001 to 1
 data Options {
   plan: cli.File,
   log: cli.File,
-  out: cli.File,              // the folder for the frames
-  fps: FramesPerSecond = 10,  // frames for each second of the log
-  fade: FadeFrames = 10,      // frames that a released zone takes to go dark
-  from: Text?,                // the first frame's time, written as in the log
-  to: Text?,                  // the time at which to stop
-  scale: Scale?,              // pixels across each cell of the plan
-  replace: Bool,              // remove an earlier film's frames from the folder
+  out: cli.File,                    // the folder for the frames
+  fps: FramesPerSecond = 10,        // frames for each second of the log
+  fade: FadeFrames = 10,            // frames that a released zone takes to go dark
+  from: Text?,                      // the first frame's time, written as in the log
+  to: Text?,                        // the time at which to stop
+  max_frames: FrameLimit = 10_000,  // refuse a film that has more frames than this
+  scale: Scale?,                    // pixels across each cell of the plan
+  replace: Bool,                    // remove an earlier film's frames from the folder
 }
 
 Options is cli.Cli {
@@ -157,9 +158,14 @@ fn run(options: Options) -> Bool {
   claim before write_film(_, _, given) { given == options }
   claim never uses files except [files.read, write_film]
 
+  // No run saves more frames than it may, and a film that's too long never gets near the disk.
+  claim io.save.calls.size <= options.max_frames
+  claim before write_film(movie, _, _) { movie.frame_count <= options.max_frames }
+
   settings = Settings {
     rate: options.fps.units,
     fade: options.fade,
+    max_frames: options.max_frames,
     from: time_option("--from", options.from),
     to: time_option("--to", options.to),
   }

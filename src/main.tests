@@ -372,6 +372,7 @@ fn expect_the_models_film(visits: [Visit], fps: Int, fade: u32, from: Soon?, to:
   scenes = model.film(visits, Settings {
     rate: fps * 1000,
     fade,
+    max_frames: 10_000,
     from: from.map(time => time),
     to: to.map(time => time),
   })
@@ -418,6 +419,68 @@ test "the saved frames and the reports match the model" (
   to: Soon?,
 ) with scenarios {
   with_tool(() => expect_the_models_film(visits_of(bursts), fps, u32(fade), from, to))
+}
+
+// Where the model's film starts and ends, if the log decides that.
+fn expected_ends(visits: [Visit], from: Soon?, to: Soon?) -> Text {
+  faults = model.faults(visits)
+  drawn = List
+    .filled_by(visits.size, at => at)
+    .filter(at => faults[at] is none or faults[at] == :already_held)
+    .sorted_by(at => visits[at].time)
+  var ends = ""
+  for (which, option, found) in [("first", from, drawn.first()), ("last", to, drawn.last())] {
+    if option is none and found is some(at) {
+      time = "2027-01-07T08:15:00.{visits[at].time.zero_pad(3)}Z"
+      ends.add(" Its {which} entry is line {at + 1}, at {time}.")
+    }
+  }
+
+  ends
+}
+
+fn is_there(path: Path) -> Bool {
+  main_host().run_function(() => io.exists(path) catch e { panic("{e}") })
+}
+
+test "a film is made whole at its limit, and one frame over it changes nothing on the disk" (
+  bursts: Bursts,
+  fade: ShortFade,
+  from: Soon?,
+  to: Soon?,
+) with scenarios {
+  visits = visits_of(bursts)
+  length = model.film(visits, Settings {
+    rate: 10_000,
+    fade: u32(fade),
+    max_frames: 10_000,
+    from: from.map(time => time),
+    to: to.map(time => time),
+  }).size
+
+  if length < 2 { return }
+
+  var command = "plan log --scale 8 --fade {fade}"
+  if from is some(time) { command.add(" --from {stamp(time)}") }
+  if to is some(time) { command.add(" --to {stamp(time)}") }
+  with_tool(() => {
+    write_file("log", visits.map(line_of).join("\n"))
+    made = run_command("{command} -o film")
+    frames = frames_in("film")
+    expect frames.size == length
+    expect run_command("{command} -o exact --max-frames {length}") == made
+    expect frames_in("exact") == frames
+
+    write_file("film/frame_000000.ppm", "an earlier film")
+    earlier = frames_in("film")
+    refused = too_long("{length}", "{length - 1}", expected_ends(visits, from, to))
+    for target in ["new/film", "film", "film --replace"] {
+      expect run_command("{command} -o {target} --max-frames {length - 1}")
+        == CommandResult { ..refused, stderr: made.stderr + refused.stderr }
+    }
+
+    expect frames_in("film") == earlier and not is_there("new")
+  })
 }
 
 const example_floor: [u8] = embed "../example/floor.txt"

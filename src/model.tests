@@ -94,7 +94,9 @@ pub fn film(visits: [Visit], settings: Settings) -> List<Scene> {
     time = frame_time(start, settings.rate, frame)
     if drawn.all(each => each <= previous_time) { frames_since_last += 1 }
     is_over = if settings.to is some(end) { time > end } else { frames_since_last > settings.fade }
-    if is_over { return scenes }
+    if is_over {
+      return if scenes.size > settings.max_frames { [] } else { scenes }
+    }
 
     for visit in visits
         .filter(each => previous_time < each.time <= time)
