@@ -1,9 +1,7 @@
 # Notes
 
 ## Open questions about the spec
-- **Should a film have a greatest length?** It has none. One stray stamp, such as a `0` among this
-  year's, asks for billions of frames. Their number is printed first, and then they're written until
-  the disk is full. The alternative is to refuse a very long film unless `--from` and `--to` are given.
+None.
 
 ## Rules that must always hold
 1. A frame never shows anything that was logged after its time, and it shows all that was logged by then.
@@ -14,6 +12,9 @@
    it of two that began to fade together.
 6. A release of a zone that nobody holds, or a hold that would take a queue below zero, is reported
    with its log line and changes no frame.
+7. No run saves more frames than `--max-frames`, and a film that's refused for its length leaves the
+   disk as it was.
+8. The limit changes no byte of a film that's within it, and never cuts one short.
 
 ## Other rules
 - The log and the floor plan have the formats that README.md gives.
@@ -27,6 +28,9 @@
 - Frame n's time is the start plus n / fps seconds, rounded down to a millisecond. The clock is in UTC.
 - A film starts at the first entry that's drawn, and ends `--fade` frames after the last. A log with
   no such entry is refused, unless both `--from` and `--to` are given.
+- A film that would end after the year 9999 is refused. If it's over `--max-frames` too, that's the
+  reason given, since it points to a line.
+- A `--max-frames` of 2^63 or more is refused as out of range. No film comes near that length.
 - Entries before `--from` still count, and faulty lines outside the window are still reported.
 - Every zone starts free, with no queue. So a log that begins in the middle of a visit gets a report.
 - The holder isn't part of the queue. A zone that's lit with an empty queue has a low glow.

@@ -12,8 +12,13 @@ held (cyan), and its bottom edge counts the waiting carts.
 The frames are `frame_000000.ppm` and so on. Each of the example's takes 2.8 MB, so use `--from` and
 `--to` on a long log. `--help` lists the options.
 
+A film may have at most `--max-frames` frames, its fade included, which is 10,000 by default. A longer
+one is refused before anything on the disk is changed, with or without `--from` and `--to`. For each
+end of the film that the log decided, the message gives that entry's line number and its time in UTC,
+so that a stray stamp can be found.
+
 It exits with 0 if all is well, 1 if the film was written but some log lines were reported, 2 if the
-options or the files can't be used, and 3 if the film couldn't be written.
+options or the files can't be used or the film is too long, and 3 if the film couldn't be written.
 
 ## The floor plan
 Sizes are in whole grid cells, from the top left corner. Racks are only scenery, and zones may not
@@ -49,6 +54,8 @@ They hold for any log, and for runs that don't panic. src/rules.stet has the rul
 - A later millisecond never gets an earlier frame. Its frame is the first whose time isn't before it.
 - A film starts at `--from` or its first drawn entry, and ends at `--to` or `--fade` frames after its
   last. Without a window, no drawn entry and no fade is cut off.
+- A film is refused as too long just when it has more than `--max-frames` frames. The refusal has their
+  true number, and the first or last drawn entry for each end that no option set.
 
 **Zones**
 - A release frees its zone from its own frame until the next hold.
@@ -72,6 +79,8 @@ They hold for any log, and for runs that don't panic. src/rules.stet has the rul
 - Before any frame is written, there's one write to standard error for each report.
 - The nth file that's saved is the picture drawn from frame n's numbers, and a film only counts as
   written if each frame was saved.
+- No run saves more than `--max-frames` frames. For a longer film, no folder is made, and no file is
+  saved or removed.
 - Without `--replace`, no file is removed, and no frame is saved unless the folder's listing had none.
 
 ## What's only tested
@@ -79,7 +88,7 @@ Tests run the whole command on generated logs, and compare it with a plain model
 read the clock, names, counts, outlines and glows back from the saved files (src/viewer.tests).
 - Turning a written time into milliseconds, and the order of entries within one millisecond.
 - Reading the options and the plan, splitting a file into lines, and passing all of those on.
-- A report's wording and the line that it quotes, and the exit codes.
+- The wording of reports and refusals, the line that a report quotes, and the exit codes.
 - That each of the first 25 carts makes the glow brighter, and the shape of a fade.
 - Turning the numbers into pixels: the clock, the legend, the labels and the outlines; that only level
   zero is dark; that a higher level dims no pixel; and that no glow reaches into another zone.

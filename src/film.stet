@@ -28,6 +28,9 @@ pub table NoFilm  | message: Str {
   ends_too_late   | "the film would end after the year 9999"
 }
 
+// The film has more frames than its limit. An entry is only given for an end that the log decided.
+pub data TooLong { frame_count: Int, first: Entry?, last: Entry? }
+
 pub type Film {
   pub readonly timing: Timing,
   pub readonly fade: FadeFrames,
@@ -63,6 +66,11 @@ pub fn Film.new(take entries: List<Entry>, zone_count: Size, settings: Settings)
   claim if span(old entries, settings) is some(wanted) {
     if wanted.last_frame < 0 {
       fails :ends_too_soon
+    } else if wanted.last_frame + 1 > settings.max_frames {
+      fails TooLong { frame_count, first, last }
+        and frame_count == wanted.last_frame + 1
+        and first == (if settings.from is none { drawn_entries(old entries).first() } else { none })
+        and last == (if settings.to is none { drawn_entries(old entries).last() } else { none })
     } else if wanted.last_frame > wanted.timing.last_frame_by(time.max_millis) {
       fails :ends_too_late
     } else {
@@ -72,19 +80,28 @@ pub fn Film.new(take entries: List<Entry>, zone_count: Size, settings: Settings)
     fails :nothing_to_draw
   }
 
-  drawn = drawn_times(entries, zone_count)
-  start = settings.from else drawn.first() else fail NoFilm.nothing_to_draw
+  (first, last) = first_and_last_drawn(entries, zone_count)
+  start = settings.from else first?.time else fail NoFilm.nothing_to_draw
   timing = Timing { start, rate: settings.rate }
   last_frame = if settings.to is some(end) {
     timing.last_frame_by(end)
   } else {
-    timing.frame_of(drawn.last() else fail NoFilm.nothing_to_draw) + settings.fade
+    timing.frame_of(last?.time else fail NoFilm.nothing_to_draw) + settings.fade
   }
 
+  frame_count = last_frame + 1
   if last_frame < 0 { fail NoFilm.ends_too_soon }
+  if frame_count > settings.max_frames {
+    fail TooLong {
+      frame_count,
+      first: if settings.from is none { first } else { none },
+      last: if settings.to is none { last } else { none },
+    }
+  }
+
   if last_frame > timing.last_frame_by(time.max_millis) { fail NoFilm.ends_too_late }
   replay = Replay.new(entries, zone_count)
-  Film { timing, fade: settings.fade, frame_count: last_frame + 1, replay }
+  Film { timing, fade: settings.fade, frame_count, replay }
 }
 
 // Frames may be skipped, but have to be asked for in order.
@@ -111,15 +128,18 @@ fn look(zone: Zone, timing: Timing, fade: FadeFrames, frame: Int) -> Look {
 }
 
 // An entry that's never drawn mustn't move the film's start or end either.
-fn drawn_times(entries: [Entry], zone_count: Size) -> List<Millis> {
-  claim result == drawn_entries(entries).map(entry => entry.time)
+fn first_and_last_drawn(entries: [Entry], zone_count: Size) -> (Entry?, Entry?) {
+  claim result == (drawn_entries(entries).first(), drawn_entries(entries).last())
 
-  var times = List<Millis>()
+  var first: Entry? = none, last: Entry? = none
   for at, fault in replay.faults(entries, zone_count) {
-    if fault?.is_drawn else true { times.push(entries[at].time) }
+    if fault?.is_drawn else true {
+      first = first else entries[at]
+      last = entries[at]
+    }
   }
 
-  times
+  (first, last)
 }
 
 // Unless a window leaves it out, each entry that's drawn has its frame, and so has all of its fade.

@@ -49,6 +49,12 @@ test "some films can't be made" {
   expect scenes("9999-12-31T23:59:59.900Z reserve A") fails :ends_too_late
 }
 
+test "a stray stamp at the very end of time is pointed to, like any other" {
+  last = Entry { line_number: 4, time: time.max_millis, action: :reserve, zone: 1 }
+  expect scenes("{one_visit}{last.time} reserve B") fails TooLong { last: some(found), .. }
+    and found == last
+}
+
 type FewFrames = Int where 0 <= it <= 6
 type Pace = Int where 2000 <= it <= 90_000
 
@@ -109,7 +115,7 @@ test "a film's start, length and brightness match the model's" (
   if model.film(visits, Settings { ..settings, max_frames: Int.max_value() }).is_empty() {
     expect scenes(log_of(visits), settings) fails :nothing_to_draw | :ends_too_soon
   } else if expected.is_empty() {
-    expect scenes(log_of(visits), settings) fails _
+    expect scenes(log_of(visits), settings) fails TooLong { .. }
   } else {
     expect scenes(log_of(visits), settings) == expected
   }

@@ -5,14 +5,15 @@ import cli
 import io
 import printf
 import system
-import ./film { Film, FrameLimit, Settings }
+import time
+import ./film { Film, FrameLimit, NoFilm, Settings, TooLong }
 import ./floor { Scale }
 import ./glow { FadeFrames }
 import ./picture { Painter }
 import ./plan { Plan }
 import ./reports
 import ./timing { Millis }
-import ./zone_log { Misprint }
+import ./zone_log { Entry, Misprint }
 
 type FramesPerSecond = Decimal(3) where 0 < it <= 1000, "must be from 0.001 to 1000"
 
@@ -143,6 +144,19 @@ fn summary(film: Film, painter: Painter) -> Text {
   "{film.frame_count.with_noun("frame", "frames")} of {width}x{height} pixels, {each_size} each"
 }
 
+// Nothing can tell which stamp is wrong, so it points to those that set the film's length.
+fn too_long_message(wanted: TooLong, limit: FrameLimit) -> Text {
+  frames = wanted.frame_count.with_noun("frame", "frames")
+  var message = "the film would have {frames}, and the limit is {limit.with_commas()}."
+  if wanted.first is some(entry) { message.add(" Its first entry is {line_and_time(entry)}.") }
+  if wanted.last is some(entry) { message.add(" Its last entry is {line_and_time(entry)}.") }
+  message + " Narrow it with --from and --to, or raise --max-frames."
+}
+
+fn line_and_time(entry: Entry) -> Text {
+  "line {entry.line_number}, at {time.format_ms(Moment.from_ms(entry.time))}"
+}
+
 // Returns whether any of the log's lines were reported.
 fn run(options: Options) -> Bool {
   // No frame is written until there's been a line on standard error for each report.
@@ -183,7 +197,10 @@ fn run(options: Options) -> Bool {
   for report in reported { io.print_error("{options.log.text()}: {report.text(lines)}") }
 
   var movie = Film.new(log.entries, floor_plan.zones.size, settings) catch e {
-    fail Failure.bad_input(e.message)
+    fail Failure.bad_input(match e {
+      NoFilm(reason) => reason.message
+      TooLong(wanted) => too_long_message(wanted, options.max_frames)
+    })
   }
 
   write_film(edit movie, painter, options) catch io.Error(e) {

@@ -221,6 +221,49 @@ test "a stray stamp or a wide window is refused, and doesn't fill the disk" with
   })
 }
 
+test "a refusal names only the ends that the log decided, after the faulty lines" with scenarios {
+  with_tool(() => {
+    log = "9000 release PACK\n{cart_visit}0 hold PACK\n"
+    reported = film_bays(log).stderr
+    expect reported.lines().size == 2
+
+    start = too_long("11", "1", " Its first entry is line 2, at 1970-01-01T00:00:01.000Z.")
+    expect film_bays(log, "--max-frames 1 --to 2000")
+      == CommandResult { ..start, stderr: reported + start.stderr }
+
+    end = too_long("26", "1", " Its last entry is line 4, at 1970-01-01T00:00:01.500Z.")
+    expect film_bays(log, "--max-frames 1 --from 0")
+      == CommandResult { ..end, stderr: reported + end.stderr }
+  })
+}
+
+test "the fade counts toward the limit, and a refused film doesn't replace the last"
+    with scenarios {
+  with_tool(() => {
+    expect film_bays(cart_visit, "--max-frames 16")
+      == CommandResult { stdout: "16 frames of 480x112 pixels, 161.3 kB each\n" }
+    earlier = frames_in("film")
+
+    start = " Its first entry is line 1, at 1970-01-01T00:00:01.000Z."
+    end = " Its last entry is line 3, at 1970-01-01T00:00:01.500Z."
+    expect film_bays(cart_visit, "--max-frames 15 --replace") == too_long("16", "15", start + end)
+    expect film_bays(cart_visit)
+      == refusal("the folder already has frames: choose another, or add --replace")
+    expect frames_in("film") == earlier
+  })
+}
+
+test "the limit is a whole number of at least 1" with scenarios {
+  with_tool(() => {
+    for limit in ["0", "-1", "1.5", "1e3", "10,000", "many", ""] {
+      result = render("log -o film --to 1000 --max-frames={limit}")
+      expect result.exit_code == 2 and result.stdout == "" and not is_there("film")
+    }
+
+    expect render("log -o film --to 1000 --max-frames=1").exit_code == 0
+  })
+}
+
 test "a window leaves a stray stamp out" with scenarios {
   with_tool(() => {
     expect film_bays(reset_clock, "--from 2027-01-07T08:00:00Z")
