@@ -271,6 +271,36 @@ test "a window leaves a stray stamp out" with scenarios {
   })
 }
 
+const run_together = "entries seem run together (only the first is read, and the rest is not drawn)"
+
+test "an entry that's run into the line before it is reported, and isn't drawn" with scenarios {
+  with_tool(() => {
+    expect film_bays("1000 reserve A cart-1\n1100 hold A cart-11500 release A cart-1\n")
+      == CommandResult {
+        exit_code: 1,
+        stdout: "12 frames of 480x112 pixels, 161.3 kB each\n",
+        stderr: "log: line 2: {run_together}: 1100 hold A cart-11500 release A cart-1\n",
+      }
+
+    joined = frames_in("film")
+    expect film_bays("1000 reserve A\n1100 hold A\n", "--replace").exit_code == 0
+    expect frames_in("film") == joined
+  })
+}
+
+test "a comment, or a remark that only mentions an action, isn't reported" with scenarios {
+  log = """
+    1000 reserve A cart-1 on hold
+    1100 hold A cart-1 will release soon A
+    # 1200 hold A cart-21300 release A cart-2
+    1500 release A cart-1
+    """
+  with_tool(() => {
+    expect film_bays(log)
+      == CommandResult { stdout: "16 frames of 480x112 pixels, 161.3 kB each\n" }
+  })
+}
+
 test "a full disk is an error" with scenarios {
   with_tool(() => {
     set_disk_fault(:full)
