@@ -32,6 +32,7 @@ None.
   reason given, since it points to a line.
 - A `--max-frames` of 2^63 or more is refused as out of range. No film comes near that length.
 - Entries before `--from` still count, and faulty lines outside the window are still reported.
+- On a run-together line, the first entry's own report comes before the one about the rest.
 - Every zone starts free, with no queue. So a log that begins in the middle of a visit gets a report.
 - The holder isn't part of the queue. A zone that's lit with an empty queue has a low glow.
 - Each of the first 25 waiting carts makes the glow brighter. After that it levels off.

@@ -31,7 +31,7 @@ overlap. In both files, a line ends with LF, CR LF or CR, and blank lines and li
 
 ## The log
 Each line is `TIME ACTION ZONE`. The time is an RFC 3339 timestamp with no space in it, or whole
-milliseconds since 1970. Anything after the zone, such as a cart's name, is ignored.
+milliseconds since 1970. Anything after the zone, such as a cart's name, is never drawn.
 
     2027-01-07T08:15:01.811Z reserve CROSS cart-2
     2027-01-07T08:15:01.951Z hold CROSS cart-2
@@ -44,6 +44,18 @@ milliseconds since 1970. Anything after the zone, such as a cart's name, is igno
 
 A release of a zone that nobody holds, a hold with no cart waiting and a line that can't be read are
 each reported on standard error, with the line and its number, and aren't drawn.
+
+A lost line ending, as when two logs are joined, runs one entry into another. So if a line is a
+readable entry, and the words after its zone include `reserve`, `hold` or `release` directly followed
+by the name of one of the plan's zones, it's reported once, as entries that seem run together. Its
+first entry is played as usual, with any report of its own. The rest is never drawn, since its time
+can't be known.
+
+    1100 hold CROSS cart-11500 release CROSS cart-1
+
+This rule misses an entry that's run into a comment, and one that's cut short, has a misspelled action
+or names a zone that isn't in the plan. A line that can't be read only gets its usual report, whatever
+is run into it. And a harmless remark such as `will release CROSS soon` is reported too.
 
 ## What's proved
 These are about the numbers that a frame is drawn from: each zone's queue, held state and glow level.
@@ -71,8 +83,11 @@ They hold for any log, and for runs that don't panic. src/rules.stet has the rul
 - Each line but a blank or a comment becomes one entry or is listed as unreadable, with its own
   number. An entry has the action and the zone that its line names, and a line with a valid time,
   action and zone is never refused. Entries are played in order of their milliseconds.
+- An entry is marked as run together just when the words after its zone have an action directly before
+  a zone's name.
 - Each unreadable line, release of a zone that nobody holds, hold with no cart waiting and second hold
-  gets a report with its line's number, which says truly whether it's drawn. Nothing else gets one.
+  gets a report with its line's number, which says truly whether it's drawn. Each entry that's marked as
+  run together gets one more. Nothing else gets one.
 - Striking out the entries that aren't drawn changes no frame, nor where the film starts or ends.
 
 **Files**
@@ -88,6 +103,7 @@ Tests run the whole command on generated logs, and compare it with a plain model
 read the clock, names, counts, outlines and glows back from the saved files (src/viewer.tests).
 - Turning a written time into milliseconds, and the order of entries within one millisecond.
 - Reading the options and the plan, splitting a file into lines, and passing all of those on.
+- That a valid entry that's run into another always gets their line reported, and changes no frame.
 - The wording of reports and refusals, the line that a report quotes, and the exit codes.
 - That each of the first 25 carts makes the glow brighter, and the shape of a fade.
 - Turning the numbers into pixels: the clock, the legend, the labels and the outlines; that only level

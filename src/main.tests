@@ -288,6 +288,16 @@ test "an entry that's run into the line before it is reported, and isn't drawn" 
   })
 }
 
+test "a run-together line's first entry still gets its own report" with scenarios {
+  with_tool(() => {
+    line = "1600 release PACK c21700 reserve PACK c21800 hold PACK c2"
+    expect film_bays(cart_visit + line).stderr.lines() == [
+      "log: line 4: release of a zone that nobody holds (not drawn): {line}",
+      "log: line 4: {run_together}: {line}",
+    ]
+  })
+}
+
 test "a comment, or a remark that only mentions an action, isn't reported" with scenarios {
   log = """
     1000 reserve A cart-1 on hold

@@ -5,7 +5,13 @@ import ./timing { Millis }
 import ./zone { Action }
 
 // `zone` is a position in the plan's list of zones.
-pub data Entry { line_number: Int, time: Millis, action: Action, zone: Size }
+pub data Entry {
+  line_number: Int,
+  time: Millis,
+  action: Action,
+  zone: Size,
+  is_run_together: Bool = false,  // The rest of its line seems to hold another entry.
+}
 
 pub table Misprint | message: Str {
   not_utf8         | "the line isn't UTF-8"
@@ -89,7 +95,7 @@ pub fn parse(lines: [List<u8>], plan: Plan) -> ZoneLog {
   ZoneLog { entries: stamped.map(((_, entry)) => entry), unreadable }
 }
 
-// Words after the zone, such as a cart's name, are only for the people who read a report.
+// Words after the zone, such as a cart's name, are never played.
 fn parse_entry(line: [u8], line_number: Int, plan: Plan) -> (Stamp, Entry) {
   claim if succeeds {
     result.1.line_number == line_number and result.1.time == result.0.time
@@ -102,6 +108,15 @@ fn parse_entry(line: [u8], line_number: Int, plan: Plan) -> (Stamp, Entry) {
       and words[1] == result.1.action.name.bytes
       and result.1.zone < plan.zones.size
       and words[2] == plan.zones[result.1.zone].name.bytes
+  }
+
+  // It's marked just if the words after the zone have an action directly before a zone's name.
+  claim if succeeds {
+    words = line.word_list()
+    result.1.is_run_together == any at in 4..words.size {
+      (any action: Action { action.name.bytes == words[at - 1] })
+        and plan.zones.any(zone => zone.name.bytes == words[at])
+    }
   }
 
   // A line is only refused if it has to be.
@@ -118,7 +133,19 @@ fn parse_entry(line: [u8], line_number: Int, plan: Plan) -> (Stamp, Entry) {
   stamp = parse_stamp(text_of(time_word)) else fail Misprint.bad_time
   action = Action.from_name(text_of(action_word)) else fail Misprint.unknown_action
   zone = plan.find_zone(text_of(zone_name)) else fail Misprint.unknown_zone
-  (stamp, Entry { line_number, time: stamp.time, action, zone })
+  is_run_together = has_action_and_zone(words[3..], plan)
+  (stamp, Entry { line_number, time: stamp.time, action, zone, is_run_together })
+}
+
+// The time isn't looked for, since a lost line ending joins it to the word before it.
+fn has_action_and_zone(words: [[u8]], plan: Plan) -> Bool {
+  for at in 1..words.size {
+    action = words[at - 1].utf8() else continue
+    zone = words[at].utf8() else continue
+    if Action.from_name(action) is not none and plan.find_zone(zone) is not none { return true }
+  }
+
+  false
 }
 
 fn text_of(word: [u8]) -> Str { word.utf8() else fail Misprint.not_utf8 }

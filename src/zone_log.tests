@@ -146,3 +146,23 @@ test "a time, an action and a zone do have to be UTF-8" {
   expect parse([line], two_zones()).unreadable
     == [Unreadable { line_number: 1, misprint: :not_utf8 }]
 }
+
+fn is_run_together(line: Str) -> Bool { read(line).entries[0].is_run_together }
+
+test is_run_together {
+  "5 hold A release A"                              => true
+  "5 hold A cart-12027-01-07T08:00:00Z\treserve  B" => true
+  "5 hold A cart-1 # may release B later"           => true
+  "5 hold A cart-16 release"                        => false
+  "5 hold A cart-16 release C"                      => false
+  "5 hold A cart-16 release a"                      => false
+  "5 hold A cart-16 Release A"                      => false
+  "5 hold A prerelease A"                           => false
+  "5 hold A B release"                              => false
+}
+
+test "an entry's own zone is never taken for the next one's action" {
+  floor = plan.parse(lines_of("floor 2 1\nzone hold 0 0 1 1\nzone A 1 0 1 1"))
+  log = parse(lines_of("1 reserve hold A\n2 hold hold hold\n3 release hold hold hold"), floor)
+  expect log.entries.map(entry => entry.is_run_together) == [false, false, true]
+}
