@@ -24,3 +24,14 @@ test "$code" = 1
 test "$(cat out)" = '2 frames of 16000x1680 pixels, 80.6 MB each'
 test "$(cat err)" = "log: line 900001: hold would take the zone's queue below zero (not drawn): 86400000 hold Z0"
 test "$(wc -c < film/frame_000001.ppm)" -eq $((18 + 16000 * 1680 * 3))
+
+# The whole day is too long. Its folder can't be made, so that a slip here can't fill the disk.
+code=0
+"$PROGRAM" plan log --out plan/day > out 2> err || code=$?
+test "$code" = 2
+test ! -s out
+test "$(wc -l < err)" -eq 2
+test "$(tail -n 1 err)" = "zone-film: the film would have 864,609 frames, and the limit is 10,000. \
+Its first entry is line 2, at 1970-01-01T00:00:00.000Z. \
+Its last entry is line 899998, at 1970-01-02T00:00:59.712Z. \
+Narrow it with --from and --to, or raise --max-frames."
