@@ -150,6 +150,7 @@ test "a time, an action and a zone do have to be UTF-8" {
 fn is_run_together(line: Str) -> Bool { read(line).entries[0].is_run_together }
 
 test is_run_together {
+  "0 reserve A reserve A"                           => true
   "5 hold A release A"                              => true
   "5 hold A cart-12027-01-07T08:00:00Z\treserve  B" => true
   "5 hold A cart-1 # may release B later"           => true
