@@ -1,7 +1,10 @@
 # Notes
 
 ## Open questions about the spec
-None.
+- Every frame of a jam should show carts waiting. But a zone that's too small for its count shows its
+  queue only by its outline and glow, and by neither while it's held after a release with no new
+  reservation. Should such a zone get a mark of its own? That would change ordinary films, so for now
+  it doesn't, and a larger `--scale` brings the count back.
 
 ## Rules that must always hold
 1. A frame never shows anything that was logged after its time, and it shows all that was logged by then.
@@ -15,6 +18,15 @@ None.
 7. No run saves more frames than `--max-frames`, and a film that's refused for its length leaves the
    disk as it was.
 8. The limit changes no byte of a film that's within it, and never cuts one short.
+9. The list of jams and the film never disagree. Any frame from a jam's start until just before it
+   clears shows carts waiting there, never more than its peak, and a frame at some millisecond shows
+   that peak.
+10. Every jam is numbered exactly once.
+11. A line that isn't drawn changes no jam.
+12. Each frame of a jam's film is, byte for byte, the one that an ordinary film has with the same start
+    and options.
+13. Listing jams changes no file. A listing or a jam's film that's refused prints nothing on standard
+    output, and leaves the disk as it was.
 
 ## Other rules
 - The log and the floor plan have the formats that README.md gives.
@@ -27,10 +39,12 @@ None.
 - A stamp in a leap second counts as the midnight that ends it, and is played in its true order.
 - Frame n's time is the start plus n / fps seconds, rounded down to a millisecond. The clock is in UTC.
 - A film starts at the first entry that's drawn, and ends `--fade` frames after the last. A log with
-  no such entry is refused, unless both `--from` and `--to` are given.
+  no such entry is refused, unless both `--from` and `--to` are given. With `--jam`, the jam's start
+  and its clearing, if any, take those entries' places.
 - A film that would end after the year 9999 is refused. If it's over `--max-frames` too, that's the
   reason given, since it points to a line.
-- A `--max-frames` of 2^63 or more is refused as out of range. No film comes near that length.
+- A `--max-frames`, `--depth`, `--list-jams` or `--jam` of 2^63 or more is refused as out of range. No
+  film or log comes near that.
 - Entries before `--from` still count, and faulty lines outside the window are still reported.
 - On a run-together line, the first entry's own report comes before the one about the rest.
 - Every zone starts free, with no queue. So a log that begins in the middle of a visit gets a report.
@@ -49,4 +63,14 @@ None.
   waits for the first.
 - A run that's killed or fails leaves the frames that it had saved, and perhaps one hidden temporary
   file. Frames aren't synced to the disk, so a power cut just after a run can damage them.
-- If the film's size can't be printed, that's said on standard error, and the film is still written.
+- If the film's size or its jam's line can't be printed, that's said on standard error, and the film is
+  still written.
+- A jam that clears exactly at `--from`, or starts exactly at `--to`, is listed. An open jam never
+  clears, so no `--from` leaves it out.
+- A hold that's never released covers the rest of a jam. One that ends as the jam starts, or begins as
+  it ends, covers none of it.
+- A cart's name that isn't UTF-8 has its bad bytes replaced, as its control characters are.
+- A listing ignores `--fps`, `--fade`, `--scale` and `--max-frames`, and an ordinary film ignores
+  `--depth`, so long as each is in its range. A log with no drawn entry has no jams, and can be listed.
+- A jam's film that's over `--max-frames` is refused with the jam's line, even if both `--from` and
+  `--to` are given.
