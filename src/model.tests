@@ -1,5 +1,5 @@
-// A slow, plain model of a whole film, written from SPEC.md and NOTES.md. It takes only types from
-// the real code, so that a slip there isn't in both.
+// A slow, plain model of a whole film and of a log's jams, written from SPEC.md, README.md and
+// NOTES.md. It takes only types from the real code, so that a slip there isn't in both.
 import ./film { Look, Scene, Settings }
 import ./zone { Action, Fault }
 
@@ -117,4 +117,48 @@ pub fn film(visits: [Visit], settings: Settings) -> List<Scene> {
 
 fn frame_time(start: Int, rate: Int, frame: Int) -> Int {
   start + (frame * 1_000_000).floor_div(rate)
+}
+
+// Rounding the times down puts several entries in one millisecond, and makes jams tie.
+pub fn coarsened(visits: [Visit], step: Int) -> List<Visit> {
+  visits.map(visit => Visit { ..visit, time: visit.time / step * step })
+}
+
+pub data Pileup { is_in_b: Bool, start: Int, end: Int?, peak: Int, waited: Int }
+
+// Looks at each zone's queue in every millisecond. The worst jam is first.
+pub fn jams(visits: [Visit], depth: Int) -> List<Pileup> {
+  found = faults(visits)
+  drawn = List
+    .filled_by(visits.size, at => at)
+    .filter(at => found[at] is none or found[at] == :already_held)
+    .sorted_by(at => visits[at].time)
+  log_end = visits[drawn.last() else return []].time
+
+  var pileups = List<Pileup>()
+  for is_in_b in [false, true] {
+    own = drawn.filter(at => visits[at].is_in_b == is_in_b)
+    queues = List.filled_by(log_end + 1, time => {
+      so_far = own.map(at => visits[at]).filter(visit => visit.time <= time)
+      so_far.count(visit => visit.action == :reserve) - so_far.count(visit => visit.action == :hold)
+    })
+
+    for start, queue in queues {
+      if queue == 0 or start > 0 and queues[start - 1] > 0 { continue }
+      end = queues[start..].find(0).map(length => start + length)
+      pileups.push(Pileup {
+        is_in_b,
+        start,
+        end,
+        peak: queues[start..(end else queues.size)].max() else panic("a jam has a start"),
+        waited: queues[start..(end else log_end)].sum(),
+      })
+    }
+  }
+
+  pileups
+    .filter(jam => jam.peak >= depth)
+    .sorted_by(jam => jam.is_in_b)
+    .sorted_by(jam => jam.start)
+    .sorted_by(jam => -jam.waited)
 }

@@ -88,3 +88,15 @@ pub fn faults(entries: [Entry], zone_count: Size) -> List<Fault?> {
 
   found
 }
+
+// The log with the entries that aren't drawn struck out.
+pub fn drawn(entries: [Entry], zone_count: Size) -> List<Entry> {
+  claim result == drawn_entries(entries)
+
+  var kept = List<Entry>()
+  for at, fault in faults(entries, zone_count) {
+    if fault?.is_drawn else true { kept.push(entries[at]) }
+  }
+
+  kept
+}

@@ -1,0 +1,61 @@
+import time
+import ./model { Burst, Pileup, coarsened, log_of, visits_of }
+import ./samples { lines_of, two_zones }
+
+fn jams_in(log: Str, depth: Int = 1) -> List<Jam> {
+  ranked(zone_log.parse(lines_of(log), two_zones()).entries, 2, depth)
+}
+
+test "two carts for three seconds have waited six" {
+  expect jams_in("1000 reserve B\n1000 reserve B\n4000 hold B\n4000 hold B")
+    == [Jam { zone: 1, start: 1000, end: 4000, peak: 2, waited: 6000 }]
+}
+
+test "a queue is judged after all of a millisecond's entries" {
+  expect jams_in("5 reserve A\n5 hold A") == []
+
+  log = "0 reserve A\n10 hold A\n10 reserve A\n20 reserve A\n20 hold A\n30 hold A"
+  expect jams_in(log).map(jam => (jam.start, jam.end, jam.peak)) == [(0, 30, 1)]
+}
+
+test "a jam only counts if its peak reaches the depth" {
+  log = "0 reserve A\n10 reserve A\n20 reserve B"
+  expect [1, 2, 3].map(depth => jams_in(log, depth).size) == [2, 1, 0]
+}
+
+test "an open jam is measured up to the last drawn entry, in any zone" {
+  expect jams_in("0 reserve A\n70 reserve B\n900 release A") == [
+    Jam { zone: 0, start: 0, peak: 1, waited: 70 },
+    Jam { zone: 1, start: 70, peak: 1, waited: 0 },
+  ]
+}
+
+test "a tie goes to the earlier start, and then to the plan's order" {
+  log = "0 reserve B\n5 hold B\n10 reserve B\n10 reserve A\n15 hold B\n15 hold A"
+  expect jams_in(log).map(jam => (jam.start, jam.zone)) == [(0, 1), (10, 0), (10, 1)]
+}
+
+test "a log with nothing to draw has no jams" { expect jams_in(each("", "5 hold A")) == [] }
+
+test "a wait may be too long for 64 bits" {
+  log = "{time.min_millis} reserve A\n".repeat(30_000) + "{time.max_millis} reserve B"
+  waited = jams_in(log)[0].waited
+  expect waited == i128(time.max_millis - time.min_millis) * 30_000 and waited > Int.max_value()
+}
+
+type Depth = Int where 1 <= it <= 4
+
+fn as_pileup(jam: Jam) -> Pileup {
+  Pileup {
+    is_in_b: jam.zone == 1,
+    start: jam.start,
+    end: jam.end.map(end => end),
+    peak: jam.peak,
+    waited: Int(jam.waited),
+  }
+}
+
+test "the jams match the model's" (bursts: List<Burst>, depth: Depth) {
+  visits = coarsened(visits_of(bursts), each(1, 50))
+  expect jams_in(log_of(visits), depth).map(as_pileup) == model.jams(visits, depth)
+}
