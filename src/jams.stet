@@ -10,7 +10,11 @@ pub data Jam {
   end: Millis? = none,  // when it clears, unless it's open
   peak: Int = 0,
   waited: i128 = 0,  // milliseconds, which a long queue and a stray stamp can take past an Int
+  blocker: Blocker? = none,
 }
+
+// The hold that covers the most of a jam's time, and how many milliseconds that is.
+pub data Blocker { hold: Entry, blocked: Int }
 
 // The jams whose peak reaches `depth`, with the worst first.
 pub fn ranked(entries: [Entry], zone_count: Size, depth: Int) -> List<Jam> {
@@ -28,9 +32,10 @@ pub fn ranked(entries: [Entry], zone_count: Size, depth: Int) -> List<Jam> {
 
 // The entries are one zone's, and are all drawn.
 fn jams_of_zone(entries: [Entry], log_end: Millis) -> List<Jam> {
-  var jams = List<Jam>(), current: Jam? = none, state = Zone {}
+  var jams = List<Jam>(), current: Jam? = none, state = Zone {}, hold: Entry? = none
   for at, entry in entries {
     state = state.after(entry.action, entry.time)
+    hold = if state.is_held { hold else entry } else { none }  // A second hold starts nothing.
 
     // No frame shows a queue partway through a millisecond's entries.
     next = entries.get(at + 1)?.time
@@ -38,7 +43,7 @@ fn jams_of_zone(entries: [Entry], log_end: Millis) -> List<Jam> {
 
     if state.queue > 0 {
       jam = current else Jam { zone: entry.zone, start: entry.time }
-      current = jam.extended(state.queue, entry.time, next else log_end)
+      current = jam.extended(state.queue, hold, entry.time, next else log_end)
     } else if current.take() is some(jam) {
       jams.push(Jam { ..jam, end: entry.time })
     }
@@ -49,6 +54,18 @@ fn jams_of_zone(entries: [Entry], log_end: Millis) -> List<Jam> {
 }
 
 // Adds a stretch of time in which nothing happened to the zone.
-fn Jam.extended(self, queue: Int, from: Millis, to: Millis) -> Jam {
-  Jam { ..self, peak: max(@peak, queue), waited: @waited + i128(queue) * (to - from) }
+fn Jam.extended(self, queue: Int, hold: Entry?, from: Millis, to: Millis) -> Jam {
+  Jam {
+    ..self,
+    peak: max(@peak, queue),
+    waited: @waited + i128(queue) * (to - from),
+    blocker: @blocker_by(to, hold),
+  }
+}
+
+// The blocker once `hold` has lasted until `time`. An earlier one keeps its place on a tie.
+fn Jam.blocker_by(self, time: Millis, hold: Entry?) -> Blocker? {
+  entry = hold else return @blocker
+  blocked = time - max(entry.time, @start)
+  if blocked > (@blocker?.blocked else 0) { Blocker { hold: entry, blocked } } else { @blocker }
 }

@@ -1,5 +1,5 @@
 import time
-import ./model { Burst, Pileup, coarsened, log_of, visits_of }
+import ./model { Burst, Pileup, Stall, coarsened, log_of, visits_of }
 import ./samples { lines_of, two_zones }
 
 fn jams_in(log: Str, depth: Int = 1) -> List<Jam> {
@@ -43,6 +43,34 @@ test "a wait may be too long for 64 bits" {
   expect waited == i128(time.max_millis - time.min_millis) * 30_000 and waited > Int.max_value()
 }
 
+// A cart that doesn't have to wait.
+fn take_at(time: Int) -> Text { "{time} reserve A\n{time} hold A\n" }
+
+fn stay(from: Int, to: Int) -> Text { take_at(from) + "{to} release A\n" }
+
+// When the blocker took the zone, and what it covers, of a jam from 100 to 200.
+fn blocker_of(holds: Str) -> (Int, Int)? {
+  jam = jams_in(holds + "100 reserve A\n200 hold A")[0]
+  jam.blocker.map(found => (found.hold.time, found.blocked))
+}
+
+test "a hold only counts for the part of the jam that it covers" {
+  expect blocker_of(stay(0, 110) + stay(120, 140) + stay(190, 900)) == (120, 20)
+  expect blocker_of(take_at(0)) == (0, 100)
+}
+
+test "of two holds that cover as much, the earlier is the blocker" {
+  expect blocker_of(stay(0, 150) + stay(150, 200)) == (0, 50)
+}
+
+test "a second hold starts nothing" {
+  expect blocker_of(take_at(110) + stay(120, 190)) == (110, 80)
+}
+
+test "a hold that covers none of a jam's time isn't its blocker" {
+  expect blocker_of(stay(0, 100) + stay(150, 150) + stay(200, 900)) is none
+}
+
 type Depth = Int where 1 <= it <= 4
 
 fn as_pileup(jam: Jam) -> Pileup {
@@ -52,6 +80,10 @@ fn as_pileup(jam: Jam) -> Pileup {
     end: jam.end.map(end => end),
     peak: jam.peak,
     waited: Int(jam.waited),
+    stall: jam.blocker.map(found => Stall {
+      at: found.hold.line_number - 1,
+      blocked: found.blocked,
+    }),
   }
 }
 

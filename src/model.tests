@@ -124,7 +124,29 @@ pub fn coarsened(visits: [Visit], step: Int) -> List<Visit> {
   visits.map(visit => Visit { ..visit, time: visit.time / step * step })
 }
 
-pub data Pileup { is_in_b: Bool, start: Int, end: Int?, peak: Int, waited: Int }
+pub data Pileup { is_in_b: Bool, start: Int, end: Int?, peak: Int, waited: Int, stall: Stall? }
+
+// `at` is the position of the hold among the visits.
+pub data Stall { at: Int, blocked: Int }
+
+// Of one zone's drawn visits, in the order they're played, the hold that covers most of a time.
+fn longest_stall(visits: [Visit], own: [Int], start: Int, end: Int) -> Stall? {
+  turns = own.filter(at => visits[at].action != :reserve)
+  var stalls = List<Stall>()
+  for turn, at in turns {
+    if visits[at].action != :hold or turn > 0 and visits[turns[turn - 1]].action == :hold {
+      continue
+    }
+
+    release = turns[turn..].map(later => visits[later]).first_where(each => each.action == :release)
+    blocked = List
+      .filled_by(end - start, elapsed => start + elapsed)
+      .count(time => visits[at].time <= time < (release?.time else end))
+    if blocked > 0 { stalls.push(Stall { at, blocked }) }
+  }
+
+  stalls.sorted_by(stall => -stall.blocked).first()
+}
 
 // Looks at each zone's queue in every millisecond. The worst jam is first.
 pub fn jams(visits: [Visit], depth: Int) -> List<Pileup> {
@@ -152,6 +174,7 @@ pub fn jams(visits: [Visit], depth: Int) -> List<Pileup> {
         end,
         peak: queues[start..(end else queues.size)].max() else panic("a jam has a start"),
         waited: queues[start..(end else log_end)].sum(),
+        stall: longest_stall(visits, own, start, end else log_end),
       })
     }
   }
