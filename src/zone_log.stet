@@ -148,6 +148,12 @@ fn has_action_and_zone(words: [[u8]], plan: Plan) -> Bool {
   false
 }
 
+// The first word after the zone. On a run-together line, the next entry's time may be part of it.
+pub fn Entry.cart(self, lines: [List<u8>]) -> Text? {
+  if @is_run_together { return none }
+  (try lines[@line_number - 1].trim().words().get(3)).utf8_lossy()
+}
+
 fn text_of(word: [u8]) -> Str { word.utf8() else fail Misprint.not_utf8 }
 
 pub fn parse_stamp(word: Str) -> Stamp? {
