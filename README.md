@@ -17,8 +17,36 @@ one is refused before anything on the disk is changed, with or without `--from` 
 end of the film that the log decided, the message gives that entry's line number and its time in UTC,
 so that a stray stamp can be found.
 
-It exits with 0 if all is well, 1 if the film was written but some log lines were reported, 2 if the
-options or the files can't be used or the film is too long, and 3 if the film couldn't be written.
+It exits with 0 if all is well, 1 if the film or the list was written but some log lines were reported,
+2 if the options or the files can't be used or the film is too long, and 3 if the film or the list
+couldn't be written.
+
+## Jams
+`--list-jams N` prints the N worst jams, with times in UTC. It makes no film and changes no file, so
+it's refused with `--out` or `--replace`, and `--max-frames` doesn't apply.
+
+    tmp/main example/floor.txt example/jam.log --list-jams 10
+
+    1. CROSS 2027-01-07T08:15:03.548Z to 2027-01-07T08:15:13.491Z, peak 7, waited 40.186 s, blocked 4.531 s by cart-1 (line 26)
+    listed 1 of 1
+
+Only drawn entries count, and a queue is judged after all of a millisecond's entries. A jam starts when
+a zone's queue rises above zero, and clears when it's next zero. It counts only if its peak reaches
+`--depth`, which is 3 by default. One that never clears has `open` for its end, and is measured up to
+the log's last drawn entry. **An abandoned reservation keeps a jam open,** since only a `hold` takes a
+cart from a queue. The zone's later jams then become part of that one, which may top the list.
+
+- **Waited** is the queue summed over the jam's time, so two carts for three seconds is 6.000 s.
+- **Blocked** is the most of the jam's time that one hold covers, and the earlier hold wins a tie. A
+  hold runs from the entry that takes a free zone until the next release, if any. If none covers any of
+  the jam's time, the line ends in `no holder`.
+- That hold's cart is the first word after the zone on its line, or `?` if there's none or the line is
+  run together. Control characters in names are replaced.
+
+The whole log's jams are numbered from 1, most waited first. Ties go to the earlier start, and then to
+the plan's order of zones. `--from` and `--to` leave out the jams that clear before `--from` or start
+after `--to`, and change no jam's line. A `--to` before `--from` is refused. The last line counts the
+jams that were printed, and those in the window.
 
 ## The floor plan
 Sizes are in whole grid cells, from the top left corner. Racks are only scenery, and zones may not

@@ -1,4 +1,5 @@
 // zone-film PLAN LOG --out FOLDER
+// zone-film PLAN LOG --list-jams N
 //
 // This is the only module that reads or writes anything.
 import cli
@@ -9,6 +10,8 @@ import time
 import ./film { Film, FrameLimit, NoFilm, Settings, TooLong }
 import ./floor { Scale }
 import ./glow { FadeFrames }
+import ./jams
+import ./listing { Count }
 import ./picture { Painter }
 import ./plan { Plan }
 import ./reports
@@ -21,7 +24,7 @@ type FramesPerSecond = Decimal(3) where 0 < it <= 1000, "must be from 0.001 to 1
 data Options {
   plan: cli.File,
   log: cli.File,
-  out: cli.File,                    // the folder for the frames
+  out: cli.File?,                   // the folder for the frames (required for a film)
   fps: FramesPerSecond = 10,        // frames for each second of the log
   fade: FadeFrames = 10,            // frames that a released zone takes to go dark
   from: Text?,                      // the first frame's time, written as in the log
@@ -29,7 +32,12 @@ data Options {
   max_frames: FrameLimit = 10_000,  // refuse a film that has more frames than this
   scale: Scale?,                    // pixels across each cell of the plan
   replace: Bool,                    // remove an earlier film's frames from the folder
+  list_jams: Count?,                // print the N worst jams, and make no film
+  depth: Count = 3,                 // the queue that a jam has to reach
 }
+  where out is not none or list_jams is not none, "--out is needed",
+    list_jams is none or out is none and not replace,
+    "--list-jams can't be used with --out or --replace"
 
 Options is cli.Cli {
   plan as "PLAN", log as "LOG", out as "-o --out FOLDER", from as "--from TIME", to as "--to TIME"
@@ -63,6 +71,17 @@ fn read_plan(options: Options) -> Plan {
   }
 }
 
+type ReadLog { lines: List<List<u8>>, entries: List<Entry>, has_reports: Bool }
+
+fn read_and_report_log(options: Options, floor_plan: Plan) -> ReadLog {
+  lines = read_lines(options.log.path())
+  log = zone_log.parse(lines, floor_plan)
+  reported = reports.list(log, floor_plan.zones.size)
+  for report in reported { io.print_error("{options.log.text()}: {report.text(lines)}") }
+
+  ReadLog { lines, entries: log.entries, has_reports: not reported.is_empty() }
+}
+
 fn frame_name(frame: Int) -> Text { "frame_{frame.zero_pad(6)}.ppm" }
 
 fn frame_path(folder: Path, frame: Int) -> Path { "{folder}/{frame_name(frame)}" }
@@ -73,17 +92,16 @@ fn is_frame_name(name: Str) -> Bool {
 }
 
 // The frames left from a longer film would play on as if they were part of this one.
-fn clear_old_frames(options: Options) {
+fn clear_old_frames(folder: Path, options: Options) {
   claim if not options.replace { io.remove never called }
 
   // Without --replace, a folder is only accepted if it has no frame that could be overwritten.
   claim if succeeds and not options.replace {
     last io.list(listed) returned entries
-      and listed == options.out.path()
+      and listed == folder
       and not entries.any(entry => is_frame_name(entry.name))
   }
 
-  folder = options.out.path()
   frames = io.list(folder).filter(entry => is_frame_name(entry.name))
   if frames.is_empty() { return }
   if not options.replace {
@@ -99,7 +117,7 @@ fn clear_old_frames(options: Options) {
   for frame in frames { io.remove("{folder}/{frame.name}", durable: false) }
 }
 
-fn write_film(edit film: Film, painter: Painter, options: Options) {
+fn write_film(edit film: Film, painter: Painter, folder: Path, options: Options) {
   // A film that's missing a frame is never passed off as whole.
   claim if succeeds {
     io.save never failed and io.save.calls.size == max(old film.frame_count, 0)
@@ -109,21 +127,20 @@ fn write_film(edit film: Film, painter: Painter, options: Options) {
   claim before io.save(path, bytes, _) {
     last Film.scene(_, frame) returned scene
       and frame == io.save.calls.size
-      and path == frame_path(options.out.path(), frame)
+      and path == frame_path(folder, frame)
       and last Painter.draw(_, drawn) returned picture
       and drawn == scene
       and bytes == picture.ppm()
   }
 
   // The old frames are dealt with first, and as the options ask.
-  claim before io.save(_, _, _) { clear_old_frames(options) returned _ }
+  claim before io.save(_, _, _) { clear_old_frames(folder, options) returned _ }
   claim if not options.replace { io.remove never called }
   claim never uses files except [files.read, io.make_folders, io.lock, io.remove, io.save]
 
-  folder = options.out.path()
   io.make_folders(folder)
   _lock = io.lock("{folder}/")  // Two runs at once would mix their frames.
-  clear_old_frames(options)
+  clear_old_frames(folder, options)
 
   // This comes first, so that there's time to stop a film that would fill the disk. The film is
   // still wanted if nobody can read it, as after `| head`.
@@ -160,7 +177,7 @@ fn line_and_time(entry: Entry) -> Text {
 // Returns whether any of the log's lines were reported.
 fn run(options: Options) -> Bool {
   // No frame is written until there's been a line on standard error for each report.
-  claim before write_film(_, _, _) {
+  claim before write_film(_, _, _, _) {
     last reports.list(_, _) returned listed and io.print_error.calls.size == listed.size
   }
 
@@ -169,13 +186,41 @@ fn run(options: Options) -> Bool {
   }
 
   // Files are only changed by write_film, and it gets the options that were given.
-  claim before write_film(_, _, given) { given == options }
+  claim before write_film(_, _, folder, given) {
+    given == options and options.out is some(out) and folder == out.path()
+  }
+
   claim never uses files except [files.read, write_film]
 
   // No run saves more frames than it may, and a film that's too long never gets near the disk.
   claim io.save.calls.size <= options.max_frames
-  claim before write_film(movie, _, _) { movie.frame_count <= options.max_frames }
+  claim before write_film(movie, _, _, _) { movie.frame_count <= options.max_frames }
 
+  // So a listing changes no file.
+  claim if options.list_jams is not none { write_film never called }
+
+  if options.list_jams is some(most) { list_jams(options, most) } else { make_film(options) }
+}
+
+fn list_jams(options: Options, most: Count) -> Bool {
+  from = time_option("--from", options.from)
+  to = time_option("--to", options.to)
+  if from is some(first) and to is some(last) and last < first {
+    fail Failure.bad_input("--to is before --from")
+  }
+
+  floor_plan = read_plan(options)
+  log = read_and_report_log(options, floor_plan)
+  ranked = jams.ranked(log.entries, floor_plan.zones.size, options.depth)
+  io.write_stdout(listing.text(ranked, most, from, to, floor_plan, log.lines)) catch e {
+    fail Failure.write_failed("the list wasn't printed: {e}")
+  }
+
+  log.has_reports
+}
+
+fn make_film(options: Options) -> Bool {
+  out = options.out else panic("a run that lists no jams has --out")
   settings = Settings {
     rate: options.fps.units,
     fade: options.fade,
@@ -191,11 +236,7 @@ fn run(options: Options) -> Bool {
     )
   }
 
-  lines = read_lines(options.log.path())
-  log = zone_log.parse(lines, floor_plan)
-  reported = reports.list(log, floor_plan.zones.size)
-  for report in reported { io.print_error("{options.log.text()}: {report.text(lines)}") }
-
+  log = read_and_report_log(options, floor_plan)
   var movie = Film.new(log.entries, floor_plan.zones.size, settings) catch e {
     fail Failure.bad_input(match e {
       NoFilm(reason) => reason.message
@@ -203,11 +244,11 @@ fn run(options: Options) -> Bool {
     })
   }
 
-  write_film(edit movie, painter, options) catch io.Error(e) {
+  write_film(edit movie, painter, out.path(), options) catch io.Error(e) {
     fail Failure.write_failed("the film is incomplete: {e.text()}")
   }
 
-  not reported.is_empty()
+  log.has_reports
 }
 
 fn report_error(exit_code: u8, message: Str) -> u8 {

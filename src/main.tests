@@ -586,3 +586,160 @@ test "the example's crossing is held, with seven carts waiting, at the height of
     expect_to_show(Image.of(frames_in("film")[0]), crossing, "CROSS", look)
   })
 }
+
+test "the example has one jam, behind the cart that stalled" with scenarios {
+  with_tool(() => {
+    write_file("plan", example_floor)
+    write_file("log", example_log)
+    expect run_command("plan log --list-jams 5") == printed([
+      "1. CROSS 2027-01-07T08:15:03.548Z to 2027-01-07T08:15:13.491Z, peak 7, waited 40.186 s, "
+        + "blocked 4.531 s by cart-1 (line 26)",
+      "listed 1 of 1",
+    ])
+  })
+}
+
+fn printed(lines: [Text]) -> CommandResult { CommandResult { stdout: lines.join("\n") + "\n" } }
+
+fn list_bays(log: Str, options: Str) -> CommandResult {
+  write_file("plan", two_bays)
+  write_file("log", log)
+  run_command("plan log --list-jams {options}")
+}
+
+const two_jams = """
+  0 reserve A c1
+  100 hold A c1
+  1000 reserve A c2
+  2000 reserve A c3
+  3000 reserve A c4
+  5000 release A c1
+  5100 hold A c2
+  5500 release A c2
+  5600 hold A c3
+  6000 release A c3
+  6100 hold A c4
+  6500 release A c4
+  7000 reserve PACK c1
+  7000 reserve PACK c2
+  7000 reserve PACK c3
+  7000 reserve PACK c4
+  7000 hold PACK c1
+  9000 release PACK c1
+  9000 hold PACK c2
+  14000 release PACK c2
+  14000 hold PACK c3
+  14500 release PACK c3
+  14500 hold PACK c4
+  15000 release PACK c4
+  """
+
+const pack_jam: Text = "1. PACK 1970-01-01T00:00:07.000Z to 1970-01-01T00:00:14.500Z, "
+  + "peak 3, waited 16.500 s, blocked 5.000 s by c2 (line 19)"
+
+const a_jam: Text = "2. A 1970-01-01T00:00:01.000Z to 1970-01-01T00:00:06.100Z, "
+  + "peak 3, waited 10.800 s, blocked 4.000 s by c1 (line 2)"
+
+test "the worst jams are listed first, and keep their numbers in a window" with scenarios {
+  with_tool(() => {
+    expect list_bays(two_jams, "10") == printed([pack_jam, a_jam, "listed 2 of 2"])
+    expect list_bays(two_jams, "1") == printed([pack_jam, "listed 1 of 2"])
+    expect list_bays(two_jams, "1 --depth 1 --to 1000") == printed([a_jam, "listed 1 of 2"])
+    expect list_bays(two_jams, "9 --from 6100 --to 6100") == printed([a_jam, "listed 1 of 1"])
+  })
+}
+
+test "two waiting carts aren't a jam by default, and an empty log has none" with scenarios {
+  log = each("0 reserve A\n0 reserve A\n9000 hold A", "")
+  with_tool(() => expect list_bays(log, "10") == printed(["listed 0 of 0"]))
+}
+
+test "open jams are listed, after the faulty lines" with scenarios {
+  log = """
+    1000 reserve A c1
+    1000 hold A c11200 reserve A c9
+    4000 reserve PACK c4
+    2000 reserve A c2
+    2000 reserve A c3
+    2500 hold A c2
+    3000 hold PACK c7
+    9000 release PACK c4
+    """
+  listed = printed([
+    "1. A 1970-01-01T00:00:02.000Z to open, peak 2, waited 2.500 s, blocked 2.000 s by ? (line 2)",
+    "2. PACK 1970-01-01T00:00:04.000Z to open, peak 1, waited 0.000 s, no holder",
+    "listed 2 of 2",
+  ])
+
+  with_tool(() => {
+    reported = film_bays(log).stderr
+    expect reported.contains(run_together)
+    expect list_bays(log, "10 --depth 1 --from 20000")
+      == CommandResult { ..listed, exit_code: 1, stderr: reported }
+  })
+}
+
+test "jams that tie are listed in the plan's order" with scenarios {
+  log = """
+    0 reserve PACK c1
+    0 reserve A c2
+    1000 hold PACK c1
+    1000 reserve PACK c3
+    1500 release PACK c1
+    1500 hold PACK c3
+    1500 hold A c2
+    """
+  both = "1970-01-01T00:00:00.000Z to 1970-01-01T00:00:01.500Z, peak 1, waited 1.500 s"
+  with_tool(() => {
+    expect list_bays(log, "10 --depth 1") == printed([
+      "1. A {both}, no holder",
+      "2. PACK {both}, blocked 0.500 s by c1 (line 3)",
+      "listed 2 of 2",
+    ])
+  })
+}
+
+test "a listing ignores a film's options, and an ordinary film ignores the depth" with scenarios {
+  with_tool(() => {
+    expect list_bays(two_jams, "10 --max-frames 1 --scale 16000 --fps 0.001 --fade 0")
+      == list_bays(two_jams, "10")
+    expect film_bays(cart_visit, "--depth 1")
+      == printed(["16 frames of 480x112 pixels, 161.3 kB each"])
+  })
+}
+
+test "a listing is refused with a folder, or a window that ends before it starts" with scenarios {
+  with_tool(() => {
+    for option in ["--out film", "--replace"] {
+      expect list_bays(two_jams, "1 {option}")
+        == refusal("--list-jams can't be used with --out or --replace (see --help)")
+    }
+
+    expect list_bays(two_jams, "1 --from 1001 --to 1000") == refusal("--to is before --from")
+    expect run_command("plan log") == refusal("--out is needed (see --help)")
+    expect not is_there("film")
+  })
+}
+
+test "each number about jams is a whole number of at least 1" with scenarios {
+  with_tool(() => {
+    write_file("plan", two_bays)
+    write_file("log", two_jams)
+    for option in ["--list-jams", "--list-jams 1 --depth"] {
+      for number in ["0", "-1", "1.5", "1e3", "1,000", "many", ""] {
+        result = run_command("plan log {option}={number}")
+        expect result.exit_code == 2 and result.stdout == "" and not is_there("film")
+      }
+
+      expect run_command("plan log {option}=1").exit_code == 0
+    }
+  })
+}
+
+test "a list that can't be printed is an error" with scenarios {
+  with_tool(() => {
+    process = start_command("plan log --list-jams 1")
+    process.close_output()
+    expect process.wait_for_exit(10s) == 3
+  })
+}

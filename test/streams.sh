@@ -27,3 +27,15 @@ for expected_code in 0 1; do
     done
   done
 done
+
+# A list is all that its run makes, so losing it is an error, even if lines were reported too.
+for log in log0 log1; do
+  for out in ${streams#* }; do
+    code=0
+    eval "\"\$PROGRAM\" plan $log --list-jams 1 1$out 2> err" || code=$?
+    if [ "$code" != 3 ] || ! grep -q "the list wasn't printed" err; then
+      echo "listing with 1$out: exit code $code"
+      exit 1
+    fi
+  done
+done
