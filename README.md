@@ -23,7 +23,7 @@ couldn't be written.
 
 ## Jams
 `--list-jams N` prints the N worst jams, with times in UTC. It makes no film and changes no file, so
-it's refused with `--out` or `--replace`, and `--max-frames` doesn't apply.
+it's refused with `--out`, `--replace` or `--jam`, and `--max-frames` doesn't apply.
 
     tmp/main example/floor.txt example/jam.log --list-jams 10
 
@@ -47,6 +47,15 @@ The whole log's jams are numbered from 1, most waited first. Ties go to the earl
 the plan's order of zones. `--from` and `--to` leave out the jams that clear before `--from` or start
 after `--to`, and change no jam's line. A `--to` before `--from` is refused. The last line counts the
 jams that were printed, and those in the window.
+
+`--jam N` films jam N, and prints its line before the film's size. If there's no such jam, it says how
+many there are. Use the same `--depth` as for the list, since that can change the numbers.
+
+    tmp/main example/floor.txt example/jam.log --jam 1 --out tmp/jam
+
+The film starts at the jam's start, and ends `--fade` frames after the frame of its clearing, or of the
+last drawn entry if it's open. `--from` or `--to` replaces that end of the film, without changing which
+jam is meant. If it's over `--max-frames`, the refusal gives the jam's line in place of the entries.
 
 ## The floor plan
 Sizes are in whole grid cells, from the top left corner. Racks are only scenery, and zones may not

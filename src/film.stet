@@ -1,6 +1,7 @@
 // Decides which frames a film has, and what each of them shows.
 import time
 import ./glow { FadeFrames, Level }
+import ./jams { Jam }
 import ./replay { Replay, drawn_entries, is_drawn, state_at }
 import ./timing { Millis, Rate, Timing }
 import ./zone { Zone }
@@ -9,13 +10,19 @@ import ./zone_log { Entry, is_in_order }
 pub type FrameLimit = Int where it >= 1, "must be at least 1"
 
 // Without `from`, the film starts at the first entry that's drawn. Without `to`, it ends `fade`
-// frames after the last, so that a final release reaches dark.
+// frames after the last, so that a final release reaches dark, or after `cleared` if that's given.
 pub data Settings {
   rate: Rate,
   fade: FadeFrames,
   max_frames: FrameLimit,
   from: Millis? = none,
   to: Millis? = none,
+  cleared: Millis? = none,  // when the jam that's filmed clears
+}
+
+// The settings that film this jam, at each end that these leave open.
+pub fn Settings.for_jam(self, jam: Jam) -> Settings {
+  Settings { ..self, from: @from else jam.start, cleared: jam.end }
 }
 
 // All that a frame's picture may depend on, besides the floor plan.
@@ -48,7 +55,8 @@ pub spec fn span(entries: [Entry], settings: Settings) -> Span? {
     return Span { timing, last_frame: timing.last_frame_by(end) }
   }
 
-  Span { timing, last_frame: timing.frame_of(try drawn.last()?.time) + settings.fade }
+  end = try (settings.cleared else drawn.last()?.time)
+  Span { timing, last_frame: timing.frame_of(end) + settings.fade }
 }
 
 pub fn Film.new(take entries: List<Entry>, zone_count: Size, settings: Settings) -> Film {
@@ -70,7 +78,12 @@ pub fn Film.new(take entries: List<Entry>, zone_count: Size, settings: Settings)
       fails TooLong { frame_count, first, last }
         and frame_count == wanted.last_frame + 1
         and first == (if settings.from is none { drawn_entries(old entries).first() } else { none })
-        and last == (if settings.to is none { drawn_entries(old entries).last() } else { none })
+        and last
+          == (if settings.to is none and settings.cleared is none {
+            drawn_entries(old entries).last()
+          } else {
+            none
+          })
     } else if wanted.last_frame > wanted.timing.last_frame_by(time.max_millis) {
       fails :ends_too_late
     } else {
@@ -86,7 +99,8 @@ pub fn Film.new(take entries: List<Entry>, zone_count: Size, settings: Settings)
   last_frame = if settings.to is some(end) {
     timing.last_frame_by(end)
   } else {
-    timing.frame_of(last?.time else fail NoFilm.nothing_to_draw) + settings.fade
+    timing.frame_of(settings.cleared else last?.time else fail NoFilm.nothing_to_draw)
+      + settings.fade
   }
 
   frame_count = last_frame + 1
@@ -95,7 +109,7 @@ pub fn Film.new(take entries: List<Entry>, zone_count: Size, settings: Settings)
     fail TooLong {
       frame_count,
       first: if settings.from is none { first } else { none },
-      last: if settings.to is none { last } else { none },
+      last: if settings.to is none and settings.cleared is none { last } else { none },
     }
   }
 
@@ -142,12 +156,14 @@ fn first_and_last_drawn(entries: [Entry], zone_count: Size) -> (Entry?, Entry?) 
   (first, last)
 }
 
-// Unless a window leaves it out, each entry that's drawn has its frame, and so has all of its fade.
+// Unless a window or a jam's end leaves it out, each entry that's drawn has its frame, and so has
+// all of its fade.
 pub proof fn no_entry_is_cut_off(entries: [Entry], settings: Settings, at: Int) {
   require is_in_order(entries), 0 <= at < entries.size, is_drawn(entries[at], entries[..at])
 
   claim span(entries, settings) is some(film)
     and (settings.from is not none or film.timing.frame_of(entries[at].time) >= 0)
     and (settings.to is not none
+      or (settings.cleared is some(end) and end < entries[at].time)
       or film.timing.frame_of(entries[at].time) + settings.fade <= film.last_frame)
 }

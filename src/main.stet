@@ -1,4 +1,4 @@
-// zone-film PLAN LOG --out FOLDER
+// zone-film PLAN LOG --out FOLDER [--jam N]
 // zone-film PLAN LOG --list-jams N
 //
 // This is the only module that reads or writes anything.
@@ -10,7 +10,7 @@ import time
 import ./film { Film, FrameLimit, NoFilm, Settings, TooLong }
 import ./floor { Scale }
 import ./glow { FadeFrames }
-import ./jams
+import ./jams { Jam }
 import ./listing { Count }
 import ./picture { Painter }
 import ./plan { Plan }
@@ -33,11 +33,12 @@ data Options {
   scale: Scale?,                    // pixels across each cell of the plan
   replace: Bool,                    // remove an earlier film's frames from the folder
   list_jams: Count?,                // print the N worst jams, and make no film
+  jam: Count?,                      // film the jam that has this number in the list
   depth: Count = 3,                 // the queue that a jam has to reach
 }
   where out is not none or list_jams is not none, "--out is needed",
-    list_jams is none or out is none and not replace,
-    "--list-jams can't be used with --out or --replace"
+    list_jams is none or out is none and not replace and jam is none,
+    "--list-jams can't be used with --out, --replace or --jam"
 
 Options is cli.Cli {
   plan as "PLAN", log as "LOG", out as "-o --out FOLDER", from as "--from TIME", to as "--to TIME"
@@ -117,7 +118,7 @@ fn clear_old_frames(folder: Path, options: Options) {
   for frame in frames { io.remove("{folder}/{frame.name}", durable: false) }
 }
 
-fn write_film(edit film: Film, painter: Painter, folder: Path, options: Options) {
+fn write_film(edit film: Film, painter: Painter, folder: Path, options: Options, jam_line: Text?) {
   // A film that's missing a frame is never passed off as whole.
   claim if succeeds {
     io.save never failed and io.save.calls.size == max(old film.frame_count, 0)
@@ -144,7 +145,8 @@ fn write_film(edit film: Film, painter: Painter, folder: Path, options: Options)
 
   // This comes first, so that there's time to stop a film that would fill the disk. The film is
   // still wanted if nobody can read it, as after `| head`.
-  io.write_stdout("{summary(film, painter)}\n") catch e {
+  heading = jam_line.map(line => "{line}\n") else ""
+  io.write_stdout("{heading}{summary(film, painter)}\n") catch e {
     Log.line("zone-film: the summary wasn't printed: {e}")
   }
 
@@ -162,11 +164,16 @@ fn summary(film: Film, painter: Painter) -> Text {
 }
 
 // Nothing can tell which stamp is wrong, so it points to those that set the film's length.
-fn too_long_message(wanted: TooLong, limit: FrameLimit) -> Text {
+fn too_long_message(wanted: TooLong, limit: FrameLimit, jam_line: Text?) -> Text {
   frames = wanted.frame_count.with_noun("frame", "frames")
   var message = "the film would have {frames}, and the limit is {limit.with_commas()}."
-  if wanted.first is some(entry) { message.add(" Its first entry is {line_and_time(entry)}.") }
-  if wanted.last is some(entry) { message.add(" Its last entry is {line_and_time(entry)}.") }
+  if jam_line is some(line) {
+    message.add(" Its jam is {line}.")
+  } else {
+    if wanted.first is some(entry) { message.add(" Its first entry is {line_and_time(entry)}.") }
+    if wanted.last is some(entry) { message.add(" Its last entry is {line_and_time(entry)}.") }
+  }
+
   message + " Narrow it with --from and --to, or raise --max-frames."
 }
 
@@ -177,7 +184,7 @@ fn line_and_time(entry: Entry) -> Text {
 // Returns whether any of the log's lines were reported.
 fn run(options: Options) -> Bool {
   // No frame is written until there's been a line on standard error for each report.
-  claim before write_film(_, _, _, _) {
+  claim before write_film(_, _, _, _, _) {
     last reports.list(_, _) returned listed and io.print_error.calls.size == listed.size
   }
 
@@ -186,7 +193,7 @@ fn run(options: Options) -> Bool {
   }
 
   // Files are only changed by write_film, and it gets the options that were given.
-  claim before write_film(_, _, folder, given) {
+  claim before write_film(_, _, folder, given, _) {
     given == options and options.out is some(out) and folder == out.path()
   }
 
@@ -194,7 +201,7 @@ fn run(options: Options) -> Bool {
 
   // No run saves more frames than it may, and a film that's too long never gets near the disk.
   claim io.save.calls.size <= options.max_frames
-  claim before write_film(movie, _, _, _) { movie.frame_count <= options.max_frames }
+  claim before write_film(movie, _, _, _, _) { movie.frame_count <= options.max_frames }
 
   // So a listing changes no file.
   claim if options.list_jams is not none { write_film never called }
@@ -219,9 +226,16 @@ fn list_jams(options: Options, most: Count) -> Bool {
   log.has_reports
 }
 
+fn find_jam(number: Count, entries: [Entry], zone_count: Size, depth: Count) -> Jam {
+  ranked = jams.ranked(entries, zone_count, depth)
+  ranked.get(number - 1) else fail Failure.bad_input(
+    "there's no jam {number}: the log has {ranked.size.with_noun("jam", "jams")} at --depth {depth}"
+  )
+}
+
 fn make_film(options: Options) -> Bool {
   out = options.out else panic("a run that lists no jams has --out")
-  settings = Settings {
+  var settings = Settings {
     rate: options.fps.units,
     fade: options.fade,
     max_frames: options.max_frames,
@@ -237,14 +251,21 @@ fn make_film(options: Options) -> Bool {
   }
 
   log = read_and_report_log(options, floor_plan)
+  var jam_line: Text? = none
+  if options.jam is some(number) {
+    jam = find_jam(number, log.entries, floor_plan.zones.size, options.depth)
+    settings = settings.for_jam(jam)
+    jam_line = listing.line(number, jam, floor_plan, log.lines)
+  }
+
   var movie = Film.new(log.entries, floor_plan.zones.size, settings) catch e {
     fail Failure.bad_input(match e {
       NoFilm(reason) => reason.message
-      TooLong(wanted) => too_long_message(wanted, options.max_frames)
+      TooLong(wanted) => too_long_message(wanted, options.max_frames, jam_line)
     })
   }
 
-  write_film(edit movie, painter, out.path(), options) catch io.Error(e) {
+  write_film(edit movie, painter, out.path(), options, jam_line) catch io.Error(e) {
     fail Failure.write_failed("the film is incomplete: {e.text()}")
   }
 

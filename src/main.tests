@@ -708,15 +708,16 @@ test "a listing ignores a film's options, and an ordinary film ignores the depth
   })
 }
 
-test "a listing is refused with a folder, or a window that ends before it starts" with scenarios {
+test "a listing is refused with a film's folder or jam, or a backward window" with scenarios {
   with_tool(() => {
-    for option in ["--out film", "--replace"] {
+    for option in ["--out film", "--replace", "--jam 1"] {
       expect list_bays(two_jams, "1 {option}")
-        == refusal("--list-jams can't be used with --out or --replace (see --help)")
+        == refusal("--list-jams can't be used with --out, --replace or --jam (see --help)")
     }
 
     expect list_bays(two_jams, "1 --from 1001 --to 1000") == refusal("--to is before --from")
-    expect run_command("plan log") == refusal("--out is needed (see --help)")
+    expect run_command(each("plan log", "plan log --jam 1"))
+      == refusal("--out is needed (see --help)")
     expect not is_there("film")
   })
 }
@@ -725,7 +726,7 @@ test "each number about jams is a whole number of at least 1" with scenarios {
   with_tool(() => {
     write_file("plan", two_bays)
     write_file("log", two_jams)
-    for option in ["--list-jams", "--list-jams 1 --depth"] {
+    for option in ["--list-jams", "--list-jams 1 --depth", "-o film --to 7000 --scale 8 --jam"] {
       for number in ["0", "-1", "1.5", "1e3", "1,000", "many", ""] {
         result = run_command("plan log {option}={number}")
         expect result.exit_code == 2 and result.stdout == "" and not is_there("film")
@@ -741,5 +742,51 @@ test "a list that can't be printed is an error" with scenarios {
     process = start_command("plan log --list-jams 1")
     process.close_output()
     expect process.wait_for_exit(10s) == 3
+  })
+}
+
+test "a jam's film runs from its start until a fade after it clears" with scenarios {
+  with_tool(() => {
+    expect film_bays(two_jams, "--jam 2")
+      == printed([a_jam, "62 frames of 480x112 pixels, 161.3 kB each"])
+    expect run_command("plan log -o usual --scale 8 --from 1000 --to 7100").exit_code == 0
+    expect frames_in("film") == frames_in("usual")
+  })
+}
+
+test "a window replaces an end of a jam's film, and doesn't change the jam" with scenarios {
+  (window, frames) = each(("--from 6000 --to 8000", 21), ("--to 7200", 3), ("--from 15050", 6))
+  with_tool(() => {
+    expect film_bays(two_jams, "--jam 1 {window}")
+      == printed([pack_jam, "{frames} frames of 480x112 pixels, 161.3 kB each"])
+  })
+}
+
+test "a jam's film that's refused prints nothing, and leaves the disk as it was" with scenarios {
+  (options, refused) = each(
+    ("--jam 3", refusal("there's no jam 3: the log has 2 jams at --depth 3")),
+    ("--jam 1 --depth 4", refusal("there's no jam 1: the log has 0 jams at --depth 4")),
+    ("--jam 1 --max-frames 85", too_long("86", "85", " Its jam is {pack_jam}.")),
+    ("--jam 2 --max-frames 1 --from 0 --to 100", too_long("2", "1", " Its jam is {a_jam}.")),
+    ("--jam 1 --to 6999", refusal("the film would end before it starts")),
+    ("--jam 2 --from 7200", refusal("the film would end before it starts")),
+  )
+
+  with_tool(() => {
+    expect film_bays(two_jams, options) == refused and not is_there("film")
+
+    write_file("film/frame_000000.ppm", "an earlier film")
+    expect film_bays(two_jams, "{options} --replace") == refused
+    expect film_bays(two_jams, "--jam 1")
+      == refusal("the folder already has frames: choose another, or add --replace")
+    expect frames_in("film") == [concat(["an earlier film"])]
+  })
+}
+
+test "an open jam that's too long to film is refused with its line, and no entry" with scenarios {
+  line = "1. A 1970-01-01T00:00:00.000Z to open, peak 1, waited 1000.000 s, no holder"
+  with_tool(() => {
+    expect film_bays("0 reserve A\n1000000 reserve PACK", "--jam 1 --depth 1")
+      == too_long("10,011", "10,000", " Its jam is {line}.")
   })
 }
