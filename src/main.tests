@@ -6,7 +6,7 @@ import server/scenarios {
 }
 import ./canvas { Rect }
 import ./film { Look }
-import ./model { Burst, Soon, Visit, visits_of }
+import ./model { Burst, Pileup, Soon, Visit, coarsened, visits_of }
 import ./palette
 import ./samples { two_zones_text }
 import ./viewer { Image }
@@ -788,5 +788,146 @@ test "an open jam that's too long to film is refused with its line, and no entry
   with_tool(() => {
     expect film_bays("0 reserve A\n1000000 reserve PACK", "--jam 1 --depth 1")
       == too_long("10,011", "10,000", " Its jam is {line}.")
+  })
+}
+
+// Each line has a cart of its own, so that a list shows which one it took a name from.
+fn write_shift(visits: [Visit]) {
+  write_file("bays", "floor 8 4\nzone A 0 0 4 4\nzone B 4 0 4 4")
+  write_file("shift", List.filled_by(visits.size, at => "{line_of(visits[at])} c{at}\n").join(""))
+}
+
+fn window_options(from: Int?, to: Int?) -> Text {
+  var options = ""
+  if from is some(time) { options.add(" --from {stamp(time)}") }
+  if to is some(time) { options.add(" --to {stamp(time)}") }
+  options
+}
+
+fn in_utc(time: Int) -> Text { "2027-01-07T08:15:00.{time.zero_pad(3)}Z" }
+
+fn expected_line(number: Int, jam: Pileup) -> Text {
+  start = in_utc(jam.start)
+  end = jam.end.map(in_utc) else "open"
+  cause = jam.stall.map(stall => {
+    "blocked {(F64(stall.blocked) / 1000).to_fixed(3)} s by c{stall.at} (line {stall.at + 1})"
+  })
+
+  "{number}. {if jam.is_in_b { "B" } else { "A" }} {start} to {end}, peak {jam.peak}, "
+    + "waited {(F64(jam.waited) / 1000).to_fixed(3)} s, {cause else "no holder"}"
+}
+
+type Few = Int where 1 <= it <= 3
+
+test "the list matches the model" (
+  bursts: List<Burst>,
+  most: Few,
+  depth: Few,
+  from: Soon?,
+  to: Soon?,
+) with scenarios {
+  visits = coarsened(visits_of(bursts), each(1, 50))
+  var lines = List<Text>()
+  for at, jam in model.jams(visits, depth) {
+    if (jam.end else 400) >= (from else 0) and jam.start <= (to else 400) {
+      lines.push(expected_line(at + 1, jam))
+    }
+  }
+
+  with_tool(() => {
+    write_shift(visits)
+    window = window_options(from.map(time => time), to.map(time => time))
+    result = run_command("bays shift --list-jams {most} --depth {depth}{window}")
+    if (to else 400) < (from else 0) {
+      expect result == refusal("--to is before --from")
+    } else {
+      shown = lines.first_items(most)
+      faults = model.faults(visits).count(fault => fault is not none)
+      expect result.stdout == printed(shown + ["listed {shown.size} of {lines.size}"]).stdout
+      expect result.stderr.lines().size == faults and result.exit_code == min(faults, 1)
+    }
+  })
+}
+
+test "making a comment of each line that isn't drawn changes no jam" (bursts: List<Burst>)
+    with scenarios {
+  visits = coarsened(visits_of(bursts), 50)
+  with_tool(() => {
+    write_shift(visits + [Visit { is_in_b: true, action: :release, time: 400 }])
+    written = read_file("shift") else panic("it was just written")
+    write_file("shift", written + "{stamp(900)} reserve C\n{stamp(900)} rese")
+    faulty = run_command("bays shift --list-jams 999 --depth 1")
+
+    var struck = ""
+    for at, line in written.lines() {
+      report = faulty.stderr.lines().first_where(each => each.contains(" line {at + 1}: "))
+      struck.add(if report?.contains("(not drawn)") else false { "#\n" } else { "{line}\n" })
+    }
+
+    write_file("shift", struck)
+    sound = run_command("bays shift --list-jams 999 --depth 1")
+    expect sound.stdout == faulty.stdout and not sound.stderr.contains("(not drawn)")
+  })
+}
+
+fn shown_queue(frame: [u8], is_in_b: Bool) -> Int {
+  labels = Image.of(frame).text(Rect.at(if is_in_b { 240 } else { 208 }, 40, 32, 32), palette.ink)
+  digits = labels.bytes.filter(byte => byte.is_digit())
+  if digits.is_empty() { 0 } else { digits.to_int() else panic("a count is a number") }
+}
+
+test "a jam's frames show carts waiting until it clears, and reach its peak" (
+  bursts: Bursts,
+  choice: Size,
+) with scenarios {
+  // This squeezes the log into 9 ms, so that there can be a frame for each.
+  visits = visits_of(bursts).map(visit => Visit { ..visit, time: visit.time % 9 })
+  expected = model.jams(visits, 1)
+  if expected.is_empty() { return }
+
+  number = choice % expected.size + 1
+  jam = expected[number - 1]
+  with_tool(() => {
+    write_shift(visits)
+    listed = run_command("bays shift --list-jams 99 --depth 1").stdout
+    line = listed.lines()[number - 1]
+    film = run_command("bays shift --jam {number} --depth 1 -o film --scale 8 --fps 1000 --fade 0")
+    expect line == expected_line(number, jam) and film.stdout.lines()[0] == line
+
+    var queues = frames_in("film").map(frame => shown_queue(frame, jam.is_in_b))
+    last = queues.pop() else panic("a film has a frame")
+    expect queues.all(queue => queue > 0) and (last == 0) == (jam.end is not none)
+    expect (queues + [last]).max() == jam.peak and queues.sum() == jam.waited
+  })
+}
+
+test "a jam's film is the start of the ordinary film that begins with it" (
+  bursts: Bursts,
+  choice: Size,
+  fps: FewPerSecond,
+  fade: ShortFade,
+  from: Soon?,
+  to: Soon?,
+) with scenarios {
+  visits = visits_of(bursts)
+  expected = model.jams(visits, 1)
+  if expected.is_empty() { return }
+
+  number = choice % expected.size + 1
+  jam = expected[number - 1]
+  start = from else jam.start
+  command = "bays shift --depth 1 --scale 8 --fps {fps} --fade {fade}"
+  with_tool(() => {
+    write_shift(visits)
+    usual = run_command("{command} -o usual{window_options(start, to.map(time => time))}")
+    var frames = frames_in("usual")
+    if to is none and jam.end is some(end) {
+      frames.truncate(max(((end - start) * fps).ceil_div(1000) + fade + 1, 0))
+    }
+
+    window = window_options(from.map(time => time), to.map(time => time))
+    result = run_command("{command} -o film --jam {number}{window}")
+    expect frames_in("film") == frames
+    expect result.exit_code == if frames.is_empty() { 2 } else { usual.exit_code }
   })
 }
