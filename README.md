@@ -101,10 +101,10 @@ They hold for any log, and for runs that don't panic. src/rules.stet has the rul
 **Time**
 - A frame shows just the entries stamped at or before its time, and all of those.
 - A later millisecond never gets an earlier frame. Its frame is the first whose time isn't before it.
-- A film starts at `--from` or its first drawn entry, and ends at `--to` or `--fade` frames after its
-  last. Without a window, no drawn entry and no fade is cut off.
+- An ordinary film starts at `--from` or its first drawn entry, and ends at `--to` or `--fade` frames
+  after its last. Without a window, no drawn entry and no fade is cut off.
 - A film is refused as too long just when it has more than `--max-frames` frames. The refusal has their
-  true number, and the first or last drawn entry for each end that no option set.
+  true number. An ordinary film's also has the first or last drawn entry for each end that no option set.
 
 **Zones**
 - A release frees its zone from its own frame until the next hold.
@@ -115,6 +115,16 @@ They hold for any log, and for runs that don't panic. src/rules.stet has the rul
 - A fade starts from the queue at the release, however that drains, and never brightens. Of two fades
   that start together, the one from the longer queue is never dimmer.
 - A queue is its drawn reservations less its drawn holds, and is never below zero.
+
+**Jams**
+- A jam's zone has no queue just before its start, or when it clears. At each millisecond in between it
+  has carts waiting, never more than the peak, and at some millisecond it has that peak.
+- Waited is that queue summed over the jam's milliseconds, up to the last drawn entry if it's open.
+- Each jam's peak reaches the depth, and whenever a queue is that deep, exactly one jam covers it.
+- Jams are ranked by most waited, then by their starts, and then by the plan's order.
+- Two logs with the same drawn entries have the same jams, with the same blocking holds.
+- A jam's film has the frame times and the fade of the ordinary film with the same start. It only
+  differs in its length, ending `--fade` frames after the clearing unless `--to` is given.
 
 **Lines and reports**
 - Each line but a blank or a comment becomes one entry or is listed as unreadable, with its own
@@ -133,6 +143,7 @@ They hold for any log, and for runs that don't panic. src/rules.stet has the rul
   written if each frame was saved.
 - No run saves more than `--max-frames` frames. For a longer film, no folder is made, and no file is
   saved or removed.
+- A listing changes no file.
 - Without `--replace`, no file is removed, and no frame is saved unless the folder's listing had none.
 
 ## What's only tested
@@ -141,6 +152,9 @@ read the clock, names, counts, outlines and glows back from the saved files (src
 - Turning a written time into milliseconds, and the order of entries within one millisecond.
 - Reading the options and the plan, splitting a file into lines, and passing all of those on.
 - That a valid entry that's run into another always gets their line reported, and changes no frame.
+- Which hold blocked a jam, for how long, and its cart's name.
+- Numbering the ranked jams, which of them a window keeps, the wording of their lines, and that
+  `--jam N` films the one that's listed as N.
 - The wording of reports and refusals, the line that a report quotes, and the exit codes.
 - That each of the first 25 carts makes the glow brighter, and the shape of a fade.
 - Turning the numbers into pixels: the clock, the legend, the labels and the outlines; that only level

@@ -227,6 +227,8 @@ fn list_jams(options: Options, most: Count) -> Bool {
 }
 
 fn find_jam(number: Count, entries: [Entry], zone_count: Size, depth: Count) -> Jam {
+  proved require zone_log.is_in_order(entries)
+
   ranked = jams.ranked(entries, zone_count, depth)
   ranked.get(number - 1) else fail Failure.bad_input(
     "there's no jam {number}: the log has {ranked.size.with_noun("jam", "jams")} at --depth {depth}"

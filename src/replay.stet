@@ -27,6 +27,18 @@ pub spec fn state_at(entries: [Entry], zone: Int, time: Int) -> Zone {
   state_after(entries.filter(entry => entry.time <= time), zone)
 }
 
+// How many of the entries are stamped at or before `time`.
+pub spec fn logged_by(entries: [Entry], time: Int) -> Int {
+  claim 0 <= result <= entries.size
+  claim if is_in_order(entries) {
+    entries.filter(entry => entry.time <= time) == entries[..result]
+      and every at, entry in entries { (at < result) == (entry.time <= time) }
+  }
+
+  last = entries.last() else return 0
+  if last.time <= time { entries.size } else { logged_by(entries[..entries.size - 1], time) }
+}
+
 // Every List does, but a proof's lists have no limit, and could overflow a queue.
 pub spec fn fits_in_memory(entries: [Entry]) -> Bool { entries.size <= 1 << 56 }
 

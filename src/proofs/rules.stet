@@ -1,18 +1,6 @@
 // The inductions behind rules.stet. Each follows one zone along a stretch of the log.
 part of rules
 
-// How many of the entries are stamped at or before `time`.
-spec fn logged_by(entries: [Entry], time: Int) -> Int {
-  claim 0 <= result <= entries.size
-  claim if is_in_order(entries) {
-    entries.filter(entry => entry.time <= time) == entries[..result]
-      and every at, entry in entries { (at < result) == (entry.time <= time) }
-  }
-
-  last = entries.last() else return 0
-  if last.time <= time { entries.size } else { logged_by(entries[..entries.size - 1], time) }
-}
-
 proof fn stays_free(entries: [Entry], zone: Int, at: Int, end: Int) {
   require is_log(entries), happens(entries, at, :release, zone), at < end <= entries.size
   require every later in at + 1..end { not happens(entries, later, :hold, zone) }
@@ -71,7 +59,7 @@ proof fn striking_out_twice_is_once(entries: [Entry]) {
   }
 }
 
-proof fn striking_out_keeps_earlier_states(entries: [Entry], zone: Int, now: Int) {
+pub proof fn striking_out_keeps_earlier_states(entries: [Entry], zone: Int, now: Int) {
   require is_log(entries)
 
   claim state_at(drawn_entries(entries), zone, now) == state_at(entries, zone, now)
