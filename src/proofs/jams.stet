@@ -52,35 +52,6 @@ proof fn steady_sum(entries: [Entry], zone: Int, start: Int, from: Int, to: Int,
   if from < to { steady_sum(entries, zone, start, from, to - 1, queue) }
 }
 
-proof fn same_queues_have_the_same_jam(jam: Jam, one: [Entry], other: [Entry], log_end: Int) {
-  require fits_in_memory(one), fits_in_memory(other), jam.is_true_of(one, log_end)
-  require every now: Int {
-    queue_at(one, jam.zone, now) == queue_at(other, jam.zone, now)
-  }
-
-  claim jam.is_true_of(other, log_end)
-
-  same_queues_have_the_same_sum(one, other, jam.zone, jam.start, jam.end else log_end)
-}
-
-proof fn same_queues_have_the_same_sum(
-  one: [Entry],
-  other: [Entry],
-  zone: Int,
-  from: Int,
-  to: Int,
-) {
-  require fits_in_memory(one), fits_in_memory(other)
-  require every now: Int { queue_at(one, zone, now) == queue_at(other, zone, now) }
-  decreases max(to - from, 0)
-
-  claim summed_queue(one, zone, from, to) == summed_queue(other, zone, from, to)
-
-  if from < to {
-    same_queues_have_the_same_sum(one, other, zone, from, to - 1)
-  }
-}
-
 proof fn only_own_entries_count(entries: [Entry], zone: Int, now: Int) {
   require fits_in_memory(entries)
 
@@ -147,10 +118,6 @@ proof fn deep_jams_suit_the_whole_log(
     only_own_entries_count(entries, zone, now)
   }
 
-  prove every jam in found { jam.is_true_of(entries, log_end) } by {
-    same_queues_have_the_same_jam(jam, own, entries, log_end)
-  }
-
   prove every now: Millis {
     if queue_at(entries, zone, now) >= max(depth, 1) {
       deep.count(jam => jam.covers(zone, now)) == 1
@@ -174,9 +141,5 @@ proof fn jams_of_the_drawn_suit_the_whole_log(jams: [Jam], entries: [Entry]) {
     queue_at(drawn, zone, now) == queue_at(entries, zone, now)
   } by {
     striking_out_keeps_earlier_states(entries, zone, now)
-  }
-
-  prove every jam in jams { jam.is_true_of(entries, log_end) } by {
-    same_queues_have_the_same_jam(jam, drawn, entries, log_end)
   }
 }
