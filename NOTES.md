@@ -1,10 +1,10 @@
 # Notes
 
 ## Open questions about the spec
-- Every frame of a jam should show carts waiting. But a zone that's too small for its count shows its
-  queue only by its outline and glow, and by neither while it's held after a release with no new
-  reservation. Should such a zone get a mark of its own? That would change ordinary films, so for now
-  it doesn't, and a larger `--scale` brings the count back.
+- Should a jam's band show from the jam's start? A queue only counts as a jam once it reaches `--depth`,
+  so a band before then would show what was logged after the frame's time, against SPEC.md and rule 1.
+  The ticket for `--mark-jams` doesn't lift that rule, and its cases fit either answer. So for now the
+  band begins when the queue reaches the depth, and the first frames of a `--jam` film may have none.
 
 ## Rules that must always hold
 1. A frame never shows anything that was logged after its time, and it shows all that was logged by then.
@@ -27,6 +27,9 @@
     and options.
 13. Listing jams changes no file. A listing or a jam's film that's refused prints nothing on standard
     output, and leaves the disk as it was.
+14. A zone only has a band during one of its own jams, so never without a cart waiting.
+15. Marking changes no pixel but those of the bands and the key.
+16. Without `--mark-jams`, no frame has a band or the key, or any other change from marking.
 
 ## Other rules
 - The log and the floor plan have the formats that README.md gives.
@@ -70,7 +73,12 @@
 - A hold that's never released covers the rest of a jam. One that ends as the jam starts, or begins as
   it ends, covers none of it.
 - A cart's name that isn't UTF-8 has its bad bytes replaced, as its control characters are.
-- A listing ignores `--fps`, `--fade`, `--scale` and `--max-frames`, and an ordinary film ignores
-  `--depth`, so long as each is in its range. A log with no drawn entry has no jams, and can be listed.
+- A listing ignores `--fps`, `--fade`, `--scale` and `--max-frames`, and a film with neither `--jam`
+  nor `--mark-jams` ignores `--depth`, so long as each is in its range. A log with no drawn entry has no
+  jams, and can be listed.
 - A jam's film that's over `--max-frames` is refused with the jam's line, even if both `--from` and
   `--to` are given.
+- A band begins in the first frame at or after its queue reaches `--depth`, even if the queue has
+  shortened by then. A jam that reaches the depth and clears between two frames gets none.
+- A band touches the outline, and is 1 pixel thick in a zone under 16 pixels across, 2 in one under 32,
+  and otherwise 3. A label that meets it is drawn on top.
