@@ -8,9 +8,10 @@ test "an entry counts from its own millisecond, and only for its own zone" {
   replay.advance_to(99)
   expect replay.zones == [Zone {}, Zone {}]
   replay.advance_to(100)
-  expect replay.zones == [Zone { is_held: true, light: :lit }, Zone {}]
+  held = Zone { is_held: true, light: :lit, changed: 100 }
+  expect replay.zones == [held, Zone {}]
   replay.advance_to(5000)
-  expect replay.zones == [Zone { is_held: true, light: :lit }, Zone { queue: 1, light: :lit }]
+  expect replay.zones == [held, Zone { queue: 1, light: :lit, changed: 200 }]
 }
 
 test "each fault is found, and doesn't spoil the entries after it" {

@@ -11,7 +11,19 @@ pub type Light =
   | lit                                     // It has been reserved since its last release.
   | fading(since: Millis, from_queue: Int)  // How far it has faded depends on the frame.
 
-pub data Zone { queue: Int = 0, is_held: Bool = false, light: Light = :unlit }
+pub data Zone {
+  queue: Int = 0,
+  is_held: Bool = false,
+  light: Light = :unlit,
+  changed: Millis? = none,  // when a cart last joined or left the queue
+  earlier_peak: Int = 0,    // the peak before that millisecond
+}
+
+// The longest that the queue has been since it was last empty. As in the list of jams, a queue is
+// judged after all of a millisecond's entries.
+pub fn Zone.peak(self) -> Int {
+  if @queue > 0 { max(@earlier_peak, @queue) } else { 0 }
+}
 
 pub table Fault | is_drawn: Bool | message: Str {
   nobody_holds  | false          | "release of a zone that nobody holds"
@@ -38,9 +50,12 @@ pub fn Zone.after(self, action: Action, time: Millis) -> Zone {
   claim if action == :release and not @is_held or action == :hold and @queue <= 0 { result == self }
   claim if @queue >= 0 { result.queue >= 0 }
 
-  claim if action == :reserve { result == Zone { ..self, queue: @queue + 1, light: :lit } }
+  claim if action == :reserve {
+    result.queue == @queue + 1 and result.is_held == @is_held and result.light == :lit
+  }
+
   claim if action == :hold and @queue > 0 {
-    result == Zone { ..self, queue: @queue - 1, is_held: true }
+    result.queue == @queue - 1 and result.is_held and result.light == @light
   }
 
   // A release frees the zone at once, and starts the fade.
@@ -55,9 +70,15 @@ pub fn Zone.after(self, action: Action, time: Millis) -> Zone {
   if @fault(action) is some(fault) and not fault.is_drawn { return self }
 
   match action {
-    :reserve => Zone { ..self, queue: @queue + 1, light: :lit }
-    :hold => Zone { ..self, queue: @queue - 1, is_held: true }
+    :reserve => Zone { ..@with_queue(@queue + 1, time), light: :lit }
+    :hold => Zone { ..@with_queue(@queue - 1, time), is_held: true }
     :release if @light == :lit => Zone { ..self, is_held: false, light: :fading(time, @queue) }
     :release => Zone { ..self, is_held: false }
   }
+}
+
+// The old queue only counts toward the peak if it outlasted its millisecond.
+fn Zone.with_queue(self, queue: Int, time: Millis) -> Zone {
+  earlier_peak = if @changed == time { @earlier_peak } else { @peak() }
+  Zone { ..self, queue, changed: time, earlier_peak }
 }
