@@ -18,6 +18,7 @@ pub data Settings {
   from: Millis? = none,
   to: Millis? = none,
   cleared: Millis? = none,  // when the jam that's filmed clears
+  mark_depth: Int? = none,  // the queue that a jam has to reach, if jams are marked
 }
 
 // The settings that film this jam, at each end that these leave open.
@@ -27,7 +28,7 @@ pub fn Settings.for_jam(self, jam: Jam) -> Settings {
 
 // All that a frame's picture may depend on, besides the floor plan.
 pub data Scene { time: Millis, zones: List<Look> }
-pub data Look { glow: Level, queue: Int, is_held: Bool }
+pub data Look { glow: Level, queue: Int, is_held: Bool, is_marked: Bool = false }
 
 pub table NoFilm  | message: Str {
   nothing_to_draw | "the log has no entry that can be drawn"
@@ -41,6 +42,7 @@ pub data TooLong { frame_count: Int, first: Entry?, last: Entry? }
 pub type Film {
   pub readonly timing: Timing,
   pub readonly fade: FadeFrames,
+  pub readonly mark_depth: Int?,
   pub readonly frame_count: Int,
   replay: Replay,
 }
@@ -67,7 +69,9 @@ pub fn Film.new(take entries: List<Entry>, zone_count: Size, settings: Settings)
   }
 
   claim if succeeds {
-    result.timing.rate == settings.rate and result.fade == settings.fade
+    result.timing.rate == settings.rate
+      and result.fade == settings.fade
+      and result.mark_depth == settings.mark_depth
   }
 
   // It has just the frames that the settings ask for, and is only refused if it can't have them.
@@ -115,7 +119,7 @@ pub fn Film.new(take entries: List<Entry>, zone_count: Size, settings: Settings)
 
   if last_frame > timing.last_frame_by(time.max_millis) { fail NoFilm.ends_too_late }
   replay = Replay.new(entries, zone_count)
-  Film { timing, fade: settings.fade, frame_count, replay }
+  Film { timing, fade: settings.fade, mark_depth: settings.mark_depth, frame_count, replay }
 }
 
 // Frames may be skipped, but have to be asked for in order.
@@ -124,21 +128,30 @@ pub fn Film.scene(edit self, frame: Int) -> Scene {
 
   claim result.time == @timing.time_of(frame) and result.zones.size == @replay.zones.size
   claim @replay.entries == old @replay.entries and @timing == old @timing and @fade == old @fade
-  claim @replay.zones.size == old @replay.zones.size
+  claim @replay.zones.size == old @replay.zones.size and @mark_depth == old @mark_depth
   claim every index, shown in result.zones {
-    shown == look(state_at(@replay.entries, index, result.time), @timing, @fade, frame)
+    shown == look(state_at(@replay.entries, index, result.time), @timing, @fade, @mark_depth, frame)
   }
 
   now = @timing.time_of(frame)
   @replay.advance_to(now)
-  Scene { time: now, zones: @replay.zones.map(zone => look(zone, @timing, @fade, frame)) }
+  Scene {
+    time: now,
+    zones: @replay.zones.map(zone => look(zone, @timing, @fade, @mark_depth, frame)),
+  }
 }
 
-fn look(zone: Zone, timing: Timing, fade: FadeFrames, frame: Int) -> Look {
+fn look(zone: Zone, timing: Timing, fade: FadeFrames, mark_depth: Int?, frame: Int) -> Look {
   claim result.queue == zone.queue and result.is_held == zone.is_held
   claim result.glow == glow.level(zone, timing, fade, frame)
+  claim result.is_marked == (mark_depth is some(depth) and zone.is_in_jam(depth))
 
-  Look { glow: glow.level(zone, timing, fade, frame), queue: zone.queue, is_held: zone.is_held }
+  Look {
+    glow: glow.level(zone, timing, fade, frame),
+    queue: zone.queue,
+    is_held: zone.is_held,
+    is_marked: mark_depth is some(depth) and zone.is_in_jam(depth),
+  }
 }
 
 // An entry that's never drawn mustn't move the film's start or end either.

@@ -1,4 +1,4 @@
-import ./model { Burst, Soon, Visit, log_of, visits_of }
+import ./model { Burst, Soon, Visit, coarsened, log_of, visits_of }
 import ./samples { lines_of, two_zones }
 
 const usual = Settings { rate: 10_000, fade: 3, max_frames: 10_000 }
@@ -122,7 +122,35 @@ test "a film's start, length and brightness match the model's" (
 }
 
 test "cutting the log off changes no earlier frame" (visits: List<Visit>, rate: Pace, cut: Soon) {
-  settings = Settings { ..usual, rate, from: 0, to: cut }
+  settings = Settings { ..usual, rate, from: 0, to: cut, mark_depth: each(none, 2) }
   expect scenes(log_of(visits.filter(visit => visit.time <= cut)), settings)
     == scenes(log_of(visits), settings)
+}
+
+// A # for each frame in which A is marked, at a depth of 2.
+fn marks(log: Str) -> Text {
+  scenes(log, Settings { ..usual, from: 0, to: 700, mark_depth: 2 })
+    .map(scene => if scene.zones[0].is_marked { "#" } else { "." })
+    .join("")
+}
+
+test "a jam is marked from when it reaches the depth until it clears, and then doesn't fade" {
+  jam = "0 reserve A\n200 reserve A\n300 hold A\n310 release A\n"
+  expect marks(jam + "500 hold A") == "..###..."
+  expect marks(jam + "501 hold A") == "..####.."
+  expect marks(jam) == "..######"
+}
+
+test "a peak between two frames starts a mark, and a clearing between two frames ends it" {
+  jam = "0 reserve A\n110 reserve A\n120 hold A\n"
+  expect marks(jam + "410 hold A\n420 reserve A") == "..###..."
+  expect marks(jam + "130 hold A") == "........"
+}
+
+type Depth = Int where 1 <= it <= 5
+
+test "the marks match the model's" (bursts: List<Burst>, rate: Pace, depth: Depth, from: Soon) {
+  visits = coarsened(visits_of(bursts), each(1, 50))
+  settings = Settings { ..usual, rate, from, to: 500, mark_depth: depth }
+  expect scenes(log_of(visits), settings) == model.film(visits, settings)
 }

@@ -87,6 +87,7 @@ pub fn film(visits: [Visit], settings: Settings) -> List<Scene> {
   var frame = 0
   while frame_time(start, settings.rate, frame) >= 0 { frame -= 1 }
 
+  marked = settings.mark_depth.map(depth => bands(visits, depth)) else []
   var bays = [Bay {}, Bay {}], scenes = List<Scene>(), frames_since_last = 0
   loop {
     previous_time = frame_time(start, settings.rate, frame)
@@ -104,10 +105,11 @@ pub fn film(visits: [Visit], settings: Settings) -> List<Scene> {
       _ = bays[if visit.is_in_b { 1 } else { 0 }].play(visit.action, settings.fade)
     }
 
-    zones = bays.map(bay => Look {
-      glow: u8(bay.glow(settings.fade)),
-      queue: bay.queue,
-      is_held: bay.is_held,
+    zones = List.filled_by(bays.size, at => Look {
+      glow: u8(bays[at].glow(settings.fade)),
+      queue: bays[at].queue,
+      is_held: bays[at].is_held,
+      is_marked: marked.any(band => band.is_in_b == (at == 1) and band.has(time)),
     })
 
     if frame >= 0 { scenes.push(Scene { time, zones }) }
@@ -184,4 +186,27 @@ pub fn jams(visits: [Visit], depth: Int) -> List<Pileup> {
     .sorted_by(jam => jam.is_in_b)
     .sorted_by(jam => jam.start)
     .sorted_by(jam => -jam.waited)
+}
+
+type Band { is_in_b: Bool, start: Int, end: Int? }
+
+fn Band.has(self, time: Int) -> Bool { @start <= time and not (@end is some(end) and end <= time) }
+
+// Each of the whole log's jams has a band, from when its queue reaches the depth until it clears.
+fn bands(visits: [Visit], depth: Int) -> List<Band> {
+  found = faults(visits)
+  jams(visits, depth).map(jam => {
+    own = List
+      .filled_by(visits.size, at => at)
+      .filter(at => visits[at].is_in_b == jam.is_in_b and found[at] != :empty_queue)
+      .map(at => visits[at])
+    var start = jam.start
+    while own.count(visit => visit.action == :reserve and visit.time <= start)
+          - own.count(visit => visit.action == :hold and visit.time <= start)
+        < depth {
+      start += 1
+    }
+
+    Band { is_in_b: jam.is_in_b, start, end: jam.end }
+  })
 }

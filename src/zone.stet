@@ -25,6 +25,9 @@ pub fn Zone.peak(self) -> Int {
   if @queue > 0 { max(@earlier_peak, @queue) } else { 0 }
 }
 
+// It's false of a queue that only reaches the depth later, since no frame may show the future.
+pub fn Zone.is_in_jam(self, depth: Int) -> Bool { @queue > 0 and @peak() >= depth }
+
 pub table Fault | is_drawn: Bool | message: Str {
   nobody_holds  | false          | "release of a zone that nobody holds"
   empty_queue   | false          | "hold would take the zone's queue below zero"
