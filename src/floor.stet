@@ -96,15 +96,22 @@ fn draw_glow(edit canvas: Canvas, rect: Rect, level: Level) {
   canvas.fill(rect.inset(rim), palette.glow(level))
 }
 
-// The outline shows who has the zone, whatever its glow is doing.
+// The outline shows who has the zone, whatever its glow is doing. A jam's band goes just inside it.
 pub fn draw_outline(edit canvas: Canvas, rect: Rect, look: Look) {
-  bold = if min(rect.width(), rect.height()) < 32 { 2 } else { 3 }
+  side = min(rect.width(), rect.height())
+  bold = if side < 32 { 2 } else { 3 }
+  thickness = if look.is_held { bold } else if look.queue > 0 { bold - 1 } else { 1 }
   if look.is_held {
-    canvas.outline(rect, bold, palette.held)
+    canvas.outline(rect, thickness, palette.held)
   } else if look.queue > 0 {
-    canvas.outline(rect, bold - 1, palette.reserved, dash: bold * 2)
+    canvas.outline(rect, thickness, palette.reserved, dash: bold * 2)
   } else {
-    canvas.outline(rect, 1, palette.free)
+    canvas.outline(rect, thickness, palette.free)
+  }
+
+  // A bold band would cover the middle of the smallest zones.
+  if look.is_marked {
+    canvas.outline(rect.inset(thickness), if side < 16 { 1 } else { bold }, palette.jam)
   }
 }
 

@@ -1,3 +1,4 @@
+import ./canvas { hex }
 import ./samples { lines_of, two_zones }
 import ./viewer { Image }
 
@@ -191,4 +192,75 @@ test "any zone keeps its labels inside, and shows the faintest glow" (
   })
 
   expect pictures[0] != pictures[1]
+}
+
+// A zone that's the whole canvas, so that drawing outside it would panic.
+fn lone_zone(width: Int, height: Int, scale: Scale, look: Look) -> Canvas {
+  text = "floor {width} {height}\nzone PACK 0 0 {width} {height}"
+  whole = Layout { bounds: Rect.at(0, 0, width * scale, height * scale), scale }
+  var page = Canvas.new(width * scale, height * scale, palette.panel)
+  draw_zones(edit page, whole, plan.parse(lines_of(text)) catch _ { panic("it's valid") }, [look])
+  page
+}
+
+// From the left edge to the middle, with o for the outline, # for the band and a dot for the glow.
+fn edge_of(side: Scale, is_held: Bool) -> Text {
+  page = lone_zone(1, 1, side, Look { glow: 0, queue: 1, is_held, is_marked: true })
+  List
+    .filled_by(min(side / 2, 7), x => {
+      color = page.get(x, side / 2)
+      if color == hex(0xff00ff) {
+        "#"
+      } else if color == palette.held or color == palette.reserved {
+        "o"
+      } else {
+        "."
+      }
+    })
+    .join("")
+}
+
+test edge_of {
+  8, true   => "oo#."
+  9, false  => ".#.."  // This row is between two dashes.
+  15, true  => "oo#...."
+  16, true  => "oo##..."
+  16, false => "o##...."
+  31, true  => "oo##..."
+  32, true  => "ooo###."
+  96, true  => "ooo###."
+  96, false => "oo###.."
+}
+
+test "a band shows on every side, and hides no outline, label or middle of a glow" (
+  queue: u16,
+  level: Level,
+  is_held: Bool,
+) {
+  (width, height) = each((1, 1), (3, 1), (1, 2))
+  scale = each(8, 15, 16, 31, 32, 47, 48)
+  look = Look { glow: level, queue: Int(queue) + 1, is_held }
+  plain = lone_zone(width, height, scale, look)
+  marked = lone_zone(width, height, scale, Look { ..look, is_marked: true })
+
+  kept = [palette.held, palette.reserved, palette.ink, palette.panel]
+  whole = Rect.at(0, 0, plain.width, plain.height)
+  middle = whole.inset(max(scale / 4, 3))
+  var reach = middle
+  for y in 0..plain.height {
+    for x in 0..plain.width {
+      if marked.get(x, y) == plain.get(x, y) { continue }
+      expect marked.get(x, y) == hex(0xff00ff) and not kept.has(plain.get(x, y))
+      expect not (middle.left <= x < middle.right and middle.top <= y < middle.bottom)
+      reach = Rect {
+        left: min(reach.left, x),
+        top: min(reach.top, y),
+        right: max(reach.right, x + 1),
+        bottom: max(reach.bottom, y + 1),
+      }
+    }
+  }
+
+  outline = (if scale < 32 { 1 } else { 2 }) + (if is_held { 1 } else { 0 })
+  expect reach == whole.inset(outline)
 }

@@ -13,6 +13,7 @@ pub const caption = hex(0x93a1b5)
 pub const free = hex(0x4d5b6e)
 pub const reserved = hex(0xd9dfe8)
 pub const held = hex(0x35d6f0)
+pub const jam = hex(0xff00ff)
 
 // A glow heats up through these colors, like an ember.
 const stops: List<(Int, u32)> = [(0, 0x12161c), (80, 0x84281e), (170, 0xee7a22), (255, 0xffe9a0)]

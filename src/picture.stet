@@ -26,7 +26,7 @@ pub fn fitting_scale(plan: Plan) -> Scale {
   max(min(1280 / plan.width, 720 / plan.height) / 2 * 2, 8)
 }
 
-pub fn Painter.new(take plan: Plan, scale: Scale) -> Painter {
+pub fn Painter.new(take plan: Plan, scale: Scale, has_jam_key: Bool = false) -> Painter {
   floor_width = plan.width * scale
   floor_height = plan.height * scale
   if max(floor_width, floor_height) > max_floor_side { fail TooLarge {} }
@@ -37,6 +37,7 @@ pub fn Painter.new(take plan: Plan, scale: Scale) -> Painter {
   var backdrop = Canvas.new(width, floor_height + 2 * bar_height, palette.panel)
   floor.draw_fixtures(edit backdrop, layout, plan)
   draw_legend(edit backdrop, bounds.bottom)
+  if has_jam_key { draw_jam_key(edit backdrop) }
   Painter { plan, layout, backdrop }
 }
 
@@ -60,7 +61,7 @@ table Sample | queue: Int | is_held: Bool {
 }
 
 fn draw_legend(edit canvas: Canvas, bar_top: Int) {
-  size = if canvas.width >= 2 * min_width { 2 } else { 1 }
+  size = caption_size(canvas)
   top = bar_top + (bar_height - font.height * size) / 2
   var left = margin
   for sample in Sample.all {
@@ -82,6 +83,18 @@ fn draw_legend(edit canvas: Canvas, bar_top: Int) {
     floor.draw_label(edit canvas, "{queue}", count_left, top, size)
     left = swatch.right
   }
+}
+
+// It's at the right of the top bar, since the legend fills the narrowest frame's bottom bar.
+fn draw_jam_key(edit canvas: Canvas) {
+  size = caption_size(canvas)
+  left = canvas.width - margin - font.width("jam", size)
+  canvas.outline(Rect.at(left - 24, 11, 18, 18), 2, palette.jam)
+  _ = draw_word(edit canvas, "jam", left, (bar_height - font.height * size) / 2, size)
+}
+
+fn caption_size(canvas: Canvas) -> Int {
+  if canvas.width >= 2 * min_width { 2 } else { 1 }
 }
 
 // Returns where the word ends.

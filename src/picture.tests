@@ -82,3 +82,18 @@ test "a floor that's too large at this scale is refused" {
   expect Painter.new(floor_of(2000, 1), 8).size() == (16_000, 88)
   expect Painter.new(floor_of(1, 2000), 9) fails TooLarge {}
 }
+
+test "the key for jams is at the right of the top bar, and changes nothing else" {
+  plan = floor_of(each(1, 119, 120), 1)
+  scene = Scene { time: 0, zones: [lit] }
+  plain = Painter.new(plan, 8).draw(scene)
+  var keyed = Painter.new(plan, 8, has_jam_key: true).draw(scene)
+  image = Image.of(keyed.ppm())
+  corner = Rect.at(plain.width - 80, 0, 80, bar_height)
+  words = image.words(corner, palette.caption)
+  expect words.map(word => word.text) == ["JAM"]
+  expect image.color_at(words[0].bounds.left - 24, 11) == palette.jam
+
+  keyed.fill(corner, palette.panel)
+  expect keyed.ppm() == plain.ppm()
+}
