@@ -2,7 +2,8 @@
 
 Replays a traffic controller's zone log as numbered PPM frames. A zone glows brighter as its queue
 grows, and fades after its release. Its outline says whether it's free (gray), reserved (dashed) or
-held (cyan), and its bottom edge counts the waiting carts.
+held (cyan), and its bottom edge counts the waiting carts. A zone that's too small for its count gets no
+other sign of its queue, so use `--mark-jams` to see its jams, or a larger `--scale` to see the count.
 
     stet build
     tmp/main example/floor.txt example/jam.log --out tmp/film
@@ -23,7 +24,7 @@ couldn't be written.
 
 ## Jams
 `--list-jams N` prints the N worst jams, with times in UTC. It makes no film and changes no file, so
-it's refused with `--out`, `--replace` or `--jam`, and `--max-frames` doesn't apply.
+it's refused with `--out`, `--replace`, `--jam` or `--mark-jams`, and `--max-frames` doesn't apply.
 
     tmp/main example/floor.txt example/jam.log --list-jams 10
 
@@ -56,6 +57,16 @@ many there are. Use the same `--depth` as for the list, since that can change th
 The film starts at the jam's start, and ends `--fade` frames after the frame of its clearing, or of the
 last drawn entry if it's open. `--from` or `--to` replaces that end of the film, without changing which
 jam is meant. If it's over `--max-frames`, the refusal gives the jam's line in place of the entries.
+
+`--mark-jams` gives each zone that's in a jam a magenta band just inside its outline, and puts a key at
+the right of every frame's top bar. It changes nothing else. All the jams that `--list-jams` finds at the
+same `--depth` are marked, with or without `--jam`, even one that began before `--from`.
+
+    tmp/main example/floor.txt example/jam.log --jam 1 --mark-jams --out tmp/marked
+
+**A band begins when the queue reaches `--depth`,** which can be later than the jam's start, since a
+frame never shows what was logged after its time. It stays while the queue drains, however dark the
+glow, and is gone from the first frame at or after the clearing. An open jam's stays to the film's end.
 
 ## The floor plan
 Sizes are in whole grid cells, from the top left corner. Racks are only scenery, and zones may not

@@ -1,4 +1,4 @@
-// zone-film PLAN LOG --out FOLDER [--jam N]
+// zone-film PLAN LOG --out FOLDER [--jam N] [--mark-jams]
 // zone-film PLAN LOG --list-jams N
 //
 // This is the only module that reads or writes anything.
@@ -34,9 +34,11 @@ data Options {
   replace: Bool,                    // remove an earlier film's frames from the folder
   list_jams: Count?,                // print the N worst jams, and make no film
   jam: Count?,                      // film the jam that has this number in the list
+  mark_jams: Bool,                  // put a magenta band in each zone that's in a jam
   depth: Count = 3,                 // the queue that a jam has to reach
 }
   where out is not none or list_jams is not none, "--out is needed",
+    list_jams is none or not mark_jams, "--list-jams can't be used with --mark-jams",
     list_jams is none or out is none and not replace and jam is none,
     "--list-jams can't be used with --out, --replace or --jam"
 
@@ -243,10 +245,12 @@ fn make_film(options: Options) -> Bool {
     max_frames: options.max_frames,
     from: time_option("--from", options.from),
     to: time_option("--to", options.to),
+    mark_depth: if options.mark_jams { options.depth } else { none },
   }
 
   floor_plan = read_plan(options)
-  painter = Painter.new(floor_plan, options.scale else picture.fitting_scale(floor_plan)) catch _ {
+  scale = options.scale else picture.fitting_scale(floor_plan)
+  painter = Painter.new(floor_plan, scale, has_jam_key: options.mark_jams) catch _ {
     fail Failure.bad_input(
       "at this --scale the floor is over {picture.max_floor_side} pixels across"
     )

@@ -931,3 +931,82 @@ test "a jam's film is the start of the ordinary film that begins with it" (
     expect result.exit_code == if frames.is_empty() { 2 } else { usual.exit_code }
   })
 }
+
+const magenta = canvas.hex(0xff00ff)
+const left_bay = Rect.at(208, 40, 32, 32)
+const right_bay = Rect.at(240, 40, 32, 32)
+
+// The numbers of the film's frames that have magenta in this area.
+fn banded(area: Rect) -> List<Int> {
+  frames = frames_in("film")
+  span(0, frames.size - 1).filter(frame => Image.of(frames[frame]).has(magenta, area))
+}
+
+fn span(first: Int, last: Int) -> List<Int> { List.filled_by(last + 1 - first, at => first + at) }
+
+test "a jam's film has its band until it clears, and the key in every frame" with scenarios {
+  with_tool(() => {
+    expect film_bays(two_jams, "--mark-jams --jam 1")
+      == printed([pack_jam, "86 frames of 480x112 pixels, 161.3 kB each"])
+    expect banded(left_bay) == [] and banded(right_bay) == span(0, 74)
+    expect banded(Rect.at(400, 0, 80, 40)) == span(0, 85)
+  })
+}
+
+test "every jam is marked, even one that began before the window" with scenarios {
+  jam = each("", "--jam 1")
+  with_tool(() => {
+    heading = if jam == "" { "" } else { "{pack_jam}\n" }
+    expect film_bays(two_jams, "--mark-jams --from 4000 --to 8000 {jam}")
+      == CommandResult { stdout: "{heading}41 frames of 480x112 pixels, 161.3 kB each\n" }
+    expect banded(left_bay) == span(0, 20) and banded(right_bay) == span(30, 40)
+  })
+}
+
+test "the depth decides which queues are marked" with scenarios {
+  with_tool(() => {
+    expect film_bays(two_jams, "--mark-jams --depth 1 --to 2000")
+      == printed(["21 frames of 480x112 pixels, 161.3 kB each"])
+    expect banded(left_bay) == [0] + span(10, 20) and banded(right_bay) == []
+
+    expect film_bays(two_jams, "--mark-jams --depth 4 --replace")
+      == printed(["161 frames of 480x112 pixels, 161.3 kB each"])
+    expect banded(left_bay) == [] and banded(right_bay) == []
+    expect banded(Rect.at(400, 0, 80, 40)) == span(0, 160)
+  })
+}
+
+test "an open jam in a one-cell zone is marked to the film's end" with scenarios {
+  with_tool(() => {
+    write_file("plan", "floor 2 1\nzone A 0 0 1 1\nzone B 1 0 1 1\n")
+    write_file(
+      "log",
+      "0 reserve A c1\n0 reserve A c2\n0 reserve A c3\n0 reserve B c4\n0 reserve B c5\n500 release A c1\n",
+    )
+    expect run_command("plan log --mark-jams --out film --scale 8") == CommandResult {
+      exit_code: 1,
+      stdout: "11 frames of 480x88 pixels, 126.7 kB each\n",
+      stderr: "log: line 6: release of a zone that nobody holds (not drawn): 500 release A c1\n",
+    }
+
+    expect banded(Rect.at(232, 40, 8, 8)) == span(0, 10) and banded(Rect.at(240, 40, 8, 8)) == []
+  })
+}
+
+test "a band never gives away that a queue is going to reach the depth" with scenarios {
+  with_tool(() => {
+    expect film_bays(two_jams, "--mark-jams --jam 2").exit_code == 0
+    expect banded(left_bay) == span(20, 50)  // The third cart comes 2 s into the jam.
+
+    write_file("log", two_jams.lines()[..4].join("\n"))
+    expect run_command("plan log -o cut --scale 8 --mark-jams --from 1000 --to 2999").exit_code == 0
+    expect frames_in("cut") == frames_in("film")[..20]
+  })
+}
+
+test "a listing can't be marked" with scenarios {
+  with_tool(() => {
+    expect list_bays(two_jams, "10 --mark-jams")
+      == refusal("--list-jams can't be used with --mark-jams (see --help)")
+  })
+}

@@ -61,7 +61,7 @@ fn Image.trimmed(self, column: Rect, color: Color) -> Rect {
   Rect { ..column, top: parts[0].top, bottom: parts[parts.size - 1].bottom }
 }
 
-fn Image.has(self, color: Color, area: Rect) -> Bool {
+pub fn Image.has(self, color: Color, area: Rect) -> Bool {
   for y in area.top..area.bottom {
     for x in area.left..area.right {
       if @color_at(x, y) == color { return true }
