@@ -935,6 +935,7 @@ test "a jam's film is the start of the ordinary film that begins with it" (
 const magenta = canvas.hex(0xff00ff)
 const left_bay = Rect.at(208, 40, 32, 32)
 const right_bay = Rect.at(240, 40, 32, 32)
+const key_corner = Rect.at(400, 0, 80, 40)
 
 // The numbers of the film's frames that have magenta in this area.
 fn banded(area: Rect) -> List<Int> {
@@ -949,7 +950,7 @@ test "a jam's film has its band until it clears, and the key in every frame" wit
     expect film_bays(two_jams, "--mark-jams --jam 1")
       == printed([pack_jam, "86 frames of 480x112 pixels, 161.3 kB each"])
     expect banded(left_bay) == [] and banded(right_bay) == span(0, 74)
-    expect banded(Rect.at(400, 0, 80, 40)) == span(0, 85)
+    expect banded(key_corner) == span(0, 85)
   })
 }
 
@@ -972,7 +973,7 @@ test "the depth decides which queues are marked" with scenarios {
     expect film_bays(two_jams, "--mark-jams --depth 4 --replace")
       == printed(["161 frames of 480x112 pixels, 161.3 kB each"])
     expect banded(left_bay) == [] and banded(right_bay) == []
-    expect banded(Rect.at(400, 0, 80, 40)) == span(0, 160)
+    expect banded(key_corner) == span(0, 160)
   })
 }
 
@@ -1008,5 +1009,60 @@ test "a listing can't be marked" with scenarios {
   with_tool(() => {
     expect list_bays(two_jams, "10 --mark-jams")
       == refusal("--list-jams can't be used with --mark-jams (see --help)")
+  })
+}
+
+// The frame with these areas blacked out.
+fn without(areas: [Rect], frame: [u8]) -> List<u8> {
+  var image = Image.of(frame)
+  for area in areas {
+    for y in area.top..area.bottom {
+      for at in (y * image.width + area.left) * 3..(y * image.width + area.right) * 3 {
+        image.pixels[at] = 0
+      }
+    }
+  }
+
+  image.pixels
+}
+
+test "the saved bands match the model, and marking changes nothing else" (
+  bursts: Bursts,
+  depth: Few,
+  fps: FewPerSecond,
+  from: Soon,
+) with scenarios {
+  visits = coarsened(visits_of(bursts), each(1, 50))
+  scenes = model.film(visits, Settings {
+    rate: fps * 1000,
+    fade: 2,
+    max_frames: 10_000,
+    from,
+    to: 500,
+    mark_depth: depth,
+  })
+
+  command = "bays shift --scale 8 --fps {fps} --fade 2 --depth {depth}{window_options(from, 500)}"
+  with_tool(() => {
+    write_shift(visits)
+    expect run_command("{command} -o marked --mark-jams") == run_command("{command} -o plain")
+    (marked, plain) = (frames_in("marked"), frames_in("plain"))
+    expect marked.size == scenes.size and plain.size == scenes.size
+
+    for frame, scene in scenes {
+      (after, before) = (Image.of(marked[frame]), Image.of(plain[frame]))
+      changing = [left_bay, right_bay, key_corner]
+      expect without(changing, marked[frame]) == without(changing, plain[frame])
+      expect not changing.any(area => before.has(magenta, area))
+      for at, bay in [left_bay, right_bay] {
+        expect after.has(magenta, bay) == scene.zones[at].is_marked
+        expect_to_show(after, bay, ["A", "B"][at], scene.zones[at])
+        for y in bay.top..bay.bottom {
+          for x in bay.left..bay.right {
+            expect after.color_at(x, y) == before.color_at(x, y) or after.color_at(x, y) == magenta
+          }
+        }
+      }
+    }
   })
 }

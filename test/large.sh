@@ -25,6 +25,16 @@ test "$(cat out)" = '2 frames of 16000x1680 pixels, 80.6 MB each'
 test "$(cat err)" = "log: line 900001: hold would take the zone's queue below zero (not drawn): 86400000 hold Z0"
 test "$(wc -c < film/frame_000001.ppm)" -eq $((18 + 16000 * 1680 * 3))
 
+# Only the last cart is waiting, for 10 ms, in a zone 32 pixels across. Its band starts 2 pixels in.
+code=0
+"$PROGRAM" plan log --out marked --from 86399712 --to 86399812 --mark-jams --depth 1 > out 2> err || code=$?
+test "$code" = 1
+test "$(cat out)" = '2 frames of 16000x1680 pixels, 80.6 MB each'
+zone=$((299999 * 7919 % 16000))
+at=$((18 + ((40 + zone / 400 * 40 + 2) * 16000 + zone % 400 * 40 + 2) * 3))
+test "$(od -An -tx1 -j "$at" -N 3 marked/frame_000000.ppm)" = ' ff 00 ff'
+test "$(od -An -tx1 -j "$at" -N 3 marked/frame_000001.ppm)" != ' ff 00 ff'
+
 # The whole day is too long. Its folder can't be made, so that a slip here can't fill the disk.
 code=0
 "$PROGRAM" plan log --out plan/day > out 2> err || code=$?

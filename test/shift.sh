@@ -1,5 +1,5 @@
 #!/bin/sh
-# Lists all 333,335 jams of an eight-hour shift of two million lines, and films the worst.
+# Lists all 333,335 jams of an eight-hour shift of two million lines, and films and marks the worst.
 set -eu
 
 awk 'BEGIN {
@@ -43,3 +43,13 @@ test "$(cat out)" = "$worst
 
 "$PROGRAM" plan log --from 14400000 --to 14404000 --out usual --scale 8 > out
 diff -r film usual
+
+# GATE is 16 pixels across and held, so its band starts 2 pixels in. Its jam clears in frame 30.
+"$PROGRAM" plan log --jam 1 --mark-jams --out marked --scale 8 > out
+test "$(cat out)" = "$worst
+41 frames of 800x176 pixels, 422.4 kB each"
+
+band_at() { od -An -tx1 -j $((15 + ((40 + 80 + 2) * 800 + 2) * 3)) -N 3 "marked/frame_0000$1.ppm"; }
+test "$(band_at 00)" = ' ff 00 ff'
+test "$(band_at 29)" = ' ff 00 ff'
+test "$(band_at 30)" != ' ff 00 ff'
