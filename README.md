@@ -106,8 +106,9 @@ or names a zone that isn't in the plan. A line that can't be read only gets its 
 is run into it. And a harmless remark such as `will release CROSS soon` is reported too.
 
 ## What's proved
-These are about the numbers that a frame is drawn from: each zone's queue, held state and glow level.
-They hold for any log, and for runs that don't panic. src/rules.stet has the rules about a whole log.
+These are about the numbers that a frame is drawn from: each zone's queue, held state, glow level and
+whether it's marked. They hold for any log, and for runs that don't panic. src/rules.stet and
+src/marks.stet have the rules about a whole log.
 
 **Time**
 - A frame shows just the entries stamped at or before its time, and all of those.
@@ -136,6 +137,9 @@ They hold for any log, and for runs that don't panic. src/rules.stet has the rul
 - Two logs with the same drawn entries have the same jams, with the same blocking holds.
 - A jam's film has the frame times and the fade of the ordinary film with the same start. It only
   differs in its length, ending `--fade` frames after the clearing unless `--to` is given.
+- With `--mark-jams`, a zone is marked just when one of its jams in the whole log, at that `--depth`, has
+  reached the depth and hasn't cleared. So a marked zone has a cart waiting, and a queue at the depth is
+  always marked. Without it, no zone is marked.
 
 **Lines and reports**
 - Each line but a blank or a comment becomes one entry or is listed as unreadable, with its own
@@ -170,6 +174,8 @@ read the clock, names, counts, outlines and glows back from the saved files (src
 - That each of the first 25 carts makes the glow brighter, and the shape of a fade.
 - Turning the numbers into pixels: the clock, the legend, the labels and the outlines; that only level
   zero is dark; that a higher level dims no pixel; and that no glow reaches into another zone.
+- Drawing a marked zone's band and the key; that a band hides no outline, label or middle of a glow; and
+  that marking changes no other pixel, and no output or exit code.
 - The files' names and format, which files `--replace` removes, and that it spares the plan and the log.
 - Two runs at once, a full disk, and a standard output or error that can't be written.
 

@@ -205,6 +205,11 @@ fn run(options: Options) -> Bool {
   claim io.save.calls.size <= options.max_frames
   claim before write_film(movie, _, _, _, _) { movie.frame_count <= options.max_frames }
 
+  // Jams are only marked when that's asked for, and at the depth that a listing would use.
+  claim before write_film(movie, _, _, _, _) {
+    if options.mark_jams { movie.mark_depth == options.depth } else { movie.mark_depth is none }
+  }
+
   // So a listing changes no file.
   claim if options.list_jams is not none { write_film never called }
 
