@@ -87,7 +87,6 @@ proof fn a_band_has_a_jam(listed: [Jam], entries: [Entry], zone: Size, depth: In
 
   the_peak_follows_the_frames(entries, zone, now)
   if queue_at(entries, zone, now) < depth {
-    prove logged_by(entries, now - 1) > 0
     a_band_has_a_jam(listed, entries, zone, depth, now - 1)
   }
 }
