@@ -106,8 +106,9 @@ or names a zone that isn't in the plan. A line that can't be read only gets its 
 is run into it. And a harmless remark such as `will release CROSS soon` is reported too.
 
 ## What's proved
-These are about the numbers that a frame is drawn from: each zone's queue, held state, glow level and
-whether it's marked. They hold for any log, and for runs that don't panic. src/rules.stet and
+These hold for any log, in runs that don't panic. What they say of a frame is proved of the numbers that
+it's drawn from: each zone's queue, held state, glow level and whether it's marked. A *drawn* entry is
+any but a release of a zone that nobody holds, or a hold with no cart waiting. src/rules.stet and
 src/marks.stet have the rules about a whole log.
 
 **Time**
@@ -115,17 +116,19 @@ src/marks.stet have the rules about a whole log.
 - A later millisecond never gets an earlier frame. Its frame is the first whose time isn't before it.
 - An ordinary film starts at `--from` or its first drawn entry, and ends at `--to` or `--fade` frames
   after its last. Without a window, no drawn entry and no fade is cut off.
-- A film is refused as too long just when it has more than `--max-frames` frames. The refusal has their
-  true number. An ordinary film's also has the first or last drawn entry for each end that no option set.
+- A film is refused as too long just when it has more than `--max-frames` frames, and the refusal has
+  their true number. For an ordinary film, it also has the first drawn entry unless `--from` is given,
+  and the last unless `--to` is.
 
 **Zones**
 - A release frees its zone from its own frame until the next hold.
 - A reservation lights its zone until the next release. From the frame of that release, the glow is
   above zero for exactly `--fade` frames, and is then zero until the zone is reserved again.
 - A zone that's dark in one frame is only lit in a later one if it was reserved in between.
-- A lit zone's glow is set by its queue, and a longer queue's is never dimmer.
+- From a reservation until the next release, a zone's glow is set by its queue, and a longer queue's is
+  never dimmer.
 - A fade starts from the queue at the release, however that drains, and never brightens. Of two fades
-  that start together, the one from the longer queue is never dimmer.
+  that start in the same millisecond, the one from the longer queue is never dimmer.
 - A queue is its drawn reservations less its drawn holds, and is never below zero.
 
 **Jams**
@@ -134,9 +137,9 @@ src/marks.stet have the rules about a whole log.
 - Waited is that queue summed over the jam's milliseconds, up to the last drawn entry if it's open.
 - Each jam's peak reaches the depth, and whenever a queue is that deep, exactly one jam covers it.
 - Jams are ranked by most waited, then by their starts, and then by the plan's order.
-- Two logs with the same drawn entries have the same jams, with the same blocking holds.
-- A jam's film has the frame times and the fade of the ordinary film with the same start. It only
-  differs in its length, ending `--fade` frames after the clearing unless `--to` is given.
+- An entry that isn't drawn changes no jam, nor which hold blocked it.
+- A jam's film has the frame times and the fade of the ordinary film with the same start. It ends
+  `--fade` frames after the clearing, or where that film does if the jam is open or `--to` is given.
 - With `--mark-jams`, a zone is marked just when one of its jams in the whole log, at that `--depth`, has
   reached the depth and hasn't cleared. So a marked zone has a cart waiting, and a queue at the depth is
   always marked. Without it, no zone is marked.
@@ -145,26 +148,29 @@ src/marks.stet have the rules about a whole log.
 - Each line but a blank or a comment becomes one entry or is listed as unreadable, with its own
   number. An entry has the action and the zone that its line names, and a line with a valid time,
   action and zone is never refused. Entries are played in order of their milliseconds.
-- An entry is marked as run together just when the words after its zone have an action directly before
+- An entry counts as run together just when the words after its zone have an action directly before
   a zone's name.
 - Each unreadable line, release of a zone that nobody holds, hold with no cart waiting and second hold
-  gets a report with its line's number, which says truly whether it's drawn. Each entry that's marked as
-  run together gets one more. Nothing else gets one.
+  gets a report with its line's number, which says truly whether it's drawn. Each run-together entry
+  gets one more. Nothing else gets one.
 - Striking out the entries that aren't drawn changes no frame, nor where the film starts or ends.
 
 **Files**
-- Before any frame is written, there's one write to standard error for each report.
-- The nth file that's saved is the picture drawn from frame n's numbers, and a film only counts as
-  written if each frame was saved.
+- Before any frame is saved, there's one write to standard error for each report. That `--list-jams`
+  prints the reports too is only tested.
+- The nth file that's saved is the picture drawn from frame n's numbers. Saving a film either saves every
+  frame or ends in an error. That the error is then printed, with exit code 3, is only tested.
 - No run saves more than `--max-frames` frames. For a longer film, no folder is made, and no file is
   saved or removed.
-- A listing changes no file.
-- Without `--replace`, no file is removed, and no frame is saved unless the folder's listing had none.
+- `--list-jams` changes no file.
+- Without `--replace`, no file is removed, and no frame is saved if an old one is found in the folder.
+  Recognizing old frames by their names is only tested.
 
 ## What's only tested
 Tests run the whole command on generated logs, and compare it with a plain model (src/model.tests). They
 read the clock, names, counts, outlines and glows back from the saved files (src/viewer.tests).
-- Turning a written time into milliseconds, and the order of entries within one millisecond.
+- Which written times are valid, turning them into milliseconds, and the order of entries within one
+  millisecond.
 - Reading the options and the plan, splitting a file into lines, and passing all of those on.
 - That a valid entry that's run into another always gets their line reported, and changes no frame.
 - Which hold blocked a jam, for how long, and its cart's name.
