@@ -4,6 +4,7 @@ import server/scenarios {
   CommandResult, check_concurrent, main_host, read_file, read_file_bytes, run_command,
   set_disk_fault, start_command, write_file,
 }
+import sim
 import ./canvas { Rect }
 import ./film { Look }
 import ./model { Burst, Pileup, Soon, Visit, coarsened, visits_of }
@@ -403,6 +404,45 @@ test "an old frame that's a link is replaced, and what it led to is kept" with s
 test "two runs at once don't mix their frames" with scenarios {
   command = "plan log -o film --scale 8 {each("", "--replace")}"
   with_tool(() => check_concurrent("{command} --to 1100", "{command} --from 1200 --to 1200"))
+}
+
+fn rename_or_remove_film(is_renamed: Bool) {
+  if is_renamed { io.rename("film", "old") } else { io.remove_tree("film") }
+}
+
+test "whenever a run's folder is taken away, it leaves the next one of that name alone"
+    with scenarios {
+  is_renamed = each(false, true)
+  (was_there, option) = each((false, ""), (true, ""), (true, "--replace"))
+  operation = each(2..=50)  // A run hasn't begun until after its first.
+  with_tool(() => {
+    expect render("log -o first --to 1100").exit_code == 0
+    expect render("log -o second --from 1200 --to 1200").exit_code == 0
+    if was_there { write_file("film/notes.txt", "mine") }
+    if option == "--replace" { write_file("film/frame_000000.ppm", "an earlier film") }
+
+    (first, pause) = sim.pause_at_file_operation(
+      operation,
+      1m,
+      () => render("log -o film --to 1100 {option}"),
+      _ => {
+        // A run that has only just made its folder can't tell whether it then opens that one.
+        saved = frames_in("film")
+        if not was_there and saved.is_empty() { return none }
+
+        main_host().run_function(() => rename_or_remove_film(is_renamed) catch e { panic("{e}") })
+        expect render("log -o film --from 1200 --to 1200").exit_code == 0
+        some(saved)
+      },
+    )
+
+    if operation == 50 { expect pause is none }  // So no operation was left out.
+    some(some(saved)) = pause else return
+
+    expect frames_in("film") == frames_in("second")
+    expect first.exit_code == if is_renamed or saved == frames_in("first") { 0 } else { 3 }
+    if is_renamed { expect frames_in("old") == frames_in("first") }
+  })
 }
 
 const this_morning = 1_799_309_700_000  // 2027-01-07T08:15:00Z
