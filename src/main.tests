@@ -401,6 +401,19 @@ test "an old frame that's a link is replaced, and what it led to is kept" with s
   })
 }
 
+test "a folder is the same with a dot or a slash after its name" with scenarios {
+  folder = each("film/.", "film/./.", "film/", "film/./", "./film//.")
+  with_tool(() => {
+    if each(false, true) { write_file("film/notes.txt", "mine") }
+    expect render("log -o {folder}") == render("log -o usual")
+    expect frames_in("film") == frames_in("usual")
+    expect render("log -o {folder}") == render("log -o usual")
+    expect render("log -o {folder} --replace --to 1100")
+      == render("log -o usual --replace --to 1100")
+    expect frames_in("film") == frames_in("usual")
+  })
+}
+
 test "two runs at once don't mix their frames" with scenarios {
   command = "plan log -o film --scale 8 {each("", "--replace")}"
   with_tool(() => check_concurrent("{command} --to 1100", "{command} --from 1200 --to 1200"))
