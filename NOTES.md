@@ -30,6 +30,9 @@
 14. A zone only has a band during one of its own jams, so never without a cart waiting.
 15. Marking changes no pixel but those of the bands and the key.
 16. Without `--mark-jams`, no frame has a band or the key, or any other change from marking.
+17. A run only ever changes the folder that it began with, and never changes another run's frames
+    without `--replace`.
+18. A film is never passed off as whole unless every frame was saved in one folder.
 
 ## Other rules
 - The log and the floor plan have the formats that README.md gives.
@@ -64,6 +67,8 @@
 - A folder that already has frames is refused. `--replace` first removes them, and nothing else.
   It's refused if the plan or the log is one of those files. A second run on the same folder
   waits for the first.
+- A run begins with the folder that `--out` names when it starts. If there's none yet, it's the one that
+  the run makes or finds once it has read the log.
 - A run that's killed or fails leaves the frames that it had saved, and perhaps one hidden temporary
   file. Frames aren't synced to the disk, so a power cut just after a run can damage them.
 - If the film's size or its jam's line can't be printed, that's said on standard error, and the film is

@@ -22,6 +22,9 @@ It exits with 0 if all is well, 1 if the film or the list was written but some l
 2 if the options or the files can't be used or the film is too long, and 3 if the film or the list
 couldn't be written.
 
+A run keeps to the folder that it began with, even if that name is then given to another. If the folder
+is renamed, the film is finished there. If it's removed, the run exits with 3.
+
 ## Jams
 `--list-jams N` prints the N worst jams, with times in UTC. It makes no film and changes no file, so
 it's refused with `--out`, `--replace`, `--jam` or `--mark-jams`, and `--max-frames` doesn't apply.
@@ -162,6 +165,8 @@ src/marks.stet have the rules about a whole log.
   frame or ends in an error. That the error is then printed, with exit code 3, is only tested.
 - No run saves more than `--max-frames` frames. For a longer film, no folder is made, and no file is
   saved or removed.
+- A film's frames are all saved in one open folder, and files are only removed from that one. That it's
+  the folder that the run began with is only tested.
 - `--list-jams` changes no file.
 - Without `--replace`, no file is removed, and no frame is saved if an old one is found in the folder.
   Recognizing old frames by their names is only tested.
@@ -183,7 +188,8 @@ read the clock, names, counts, outlines and glows back from the saved files (src
 - Drawing a marked zone's band and the key; that a band hides no outline, label or middle of a glow; and
   that marking changes no other pixel, and no output or exit code.
 - The files' names and format, which files `--replace` removes, and that it spares the plan and the log.
-- Two runs at once, a full disk, and a standard output or error that can't be written.
+- Two runs at once, a folder that's removed or renamed during a run, a full disk, and a standard output or
+  error that can't be written.
 
 ## What's checked as it runs
 Drawing outside the picture, asking for frames out of order and a number that overflows would each be a

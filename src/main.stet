@@ -87,25 +87,24 @@ fn read_and_report_log(options: Options, floor_plan: Plan) -> ReadLog {
 
 fn frame_name(frame: Int) -> Text { "frame_{frame.zero_pad(6)}.ppm" }
 
-fn frame_path(folder: Path, frame: Int) -> Path { "{folder}/{frame_name(frame)}" }
-
 fn is_frame_name(name: Str) -> Bool {
   name.trim_prefix("frame_").trim_suffix(".ppm").parse_digits(10) is some(frame)
     and name == frame_name(frame)
 }
 
 // The frames left from a longer film would play on as if they were part of this one.
-fn clear_old_frames(folder: Path, options: Options) {
-  claim if not options.replace { io.remove never called }
+fn clear_old_frames(folder: io.Folder, options: Options) {
+  claim if not options.replace { io.Folder.remove never called }
 
   // Without --replace, a folder is only accepted if it has no frame that could be overwritten.
   claim if succeeds and not options.replace {
-    last io.list(listed) returned entries
-      and listed == folder
+    last io.Folder.list(listed, below) returned entries
+      and identical(listed, folder)
+      and below == ""
       and not entries.any(entry => is_frame_name(entry.name))
   }
 
-  frames = io.list(folder).filter(entry => is_frame_name(entry.name))
+  frames = folder.list().filter(entry => is_frame_name(entry.name))
   if frames.is_empty() { return }
   if not options.replace {
     fail Failure.bad_input("the folder already has frames: choose another, or add --replace")
@@ -117,32 +116,62 @@ fn clear_old_frames(folder: Path, options: Options) {
     }
   }
 
-  for frame in frames { io.remove("{folder}/{frame.name}", durable: false) }
+  for frame in frames { folder.remove(frame.name, durable: false) }
 }
 
-fn write_film(edit film: Film, painter: Painter, folder: Path, options: Options, jam_line: Text?) {
+// A folder can be removed or renamed during a run, and its name given to another run's. So a run
+// opens its folder once, as early as it can, and never goes back to the name.
+type Destination { path: Path, existing: io.Folder? }
+
+// This changes nothing on the disk. If the folder can't be used, `open_or_create` will say why.
+fn Destination.new(path: Path) -> Destination {
+  Destination { path, existing: io.Folder.open_to_edit(path) catch _ { none } }
+}
+
+fn Destination.open_or_create(take self) -> io.Folder {
+  take @existing else io.Folder.open_or_create(@path)
+}
+
+fn write_film(
+  edit film: Film,
+  painter: Painter,
+  take destination: Destination,
+  options: Options,
+  jam_line: Text?,
+) {
   // A film that's missing a frame is never passed off as whole.
   claim if succeeds {
-    io.save never failed and io.save.calls.size == max(old film.frame_count, 0)
+    io.Folder.save never failed and io.Folder.save.calls.size == max(old film.frame_count, 0)
   }
 
   // Each file in turn gets the next frame's name, and the picture of that frame's scene.
-  claim before io.save(path, bytes, _) {
+  claim before io.Folder.save(_, name, bytes, _, _) {
     last Film.scene(_, frame) returned scene
-      and frame == io.save.calls.size
-      and path == frame_path(folder, frame)
+      and frame == io.Folder.save.calls.size
+      and name == frame_name(frame)
       and last Painter.draw(_, drawn) returned picture
       and drawn == scene
       and bytes == picture.ppm()
   }
 
   // The old frames are dealt with first, and as the options ask.
-  claim before io.save(_, _, _) { clear_old_frames(folder, options) returned _ }
-  claim if not options.replace { io.remove never called }
-  claim never uses files except [files.read, io.make_folders, io.lock, io.remove, io.save]
+  claim before io.Folder.save(into, _, _, _, _) { clear_old_frames(into, options) returned _ }
+  claim if not options.replace { io.Folder.remove never called }
 
-  io.make_folders(folder)
-  _lock = io.lock("{folder}/")  // Two runs at once would mix their frames.
+  // One folder is opened, and nothing is changed by way of a path.
+  claim Destination.open_or_create.calls.size == 1
+  claim before io.Folder.save(into, _, _, _, _) { Destination.open_or_create returned into }
+  claim before io.Folder.remove(from, _, _) { Destination.open_or_create returned from }
+  claim never uses files except [
+    files.read,
+    Destination.open_or_create,
+    io.Folder.lock,
+    io.Folder.remove,
+    io.Folder.save,
+  ]
+
+  folder = destination.open_or_create()
+  _lock = folder.lock()  // Two runs at once would mix their frames.
   clear_old_frames(folder, options)
 
   // This comes first, so that there's time to stop a film that would fill the disk. The film is
@@ -155,7 +184,7 @@ fn write_film(edit film: Film, painter: Painter, folder: Path, options: Options,
   for frame in 0..film.frame_count {
     // A frame can be made again, so it isn't worth waiting for the disk.
     ppm = painter.draw(film.scene(frame)).ppm()
-    io.save(frame_path(folder, frame), ppm, durable: false)
+    folder.save(frame_name(frame), ppm, durable: false)
   }
 }
 
@@ -195,14 +224,14 @@ fn run(options: Options) -> Bool {
   }
 
   // Files are only changed by write_film, and it gets the options that were given.
-  claim before write_film(_, _, folder, given, _) {
-    given == options and options.out is some(out) and folder == out.path()
+  claim before write_film(_, _, destination, given, _) {
+    given == options and options.out is some(out) and destination.path == out.path()
   }
 
-  claim never uses files except [files.read, write_film]
+  claim never uses files except [files.read, io.Folder.open_to_edit, write_film]
 
   // No run saves more frames than it may, and a film that's too long never gets near the disk.
-  claim io.save.calls.size <= options.max_frames
+  claim io.Folder.save.calls.size <= options.max_frames
   claim before write_film(movie, _, _, _, _) { movie.frame_count <= options.max_frames }
 
   // Jams are only marked when that's asked for, and at the depth that a listing would use.
@@ -244,6 +273,7 @@ fn find_jam(number: Count, entries: [Entry], zone_count: Size, depth: Count) -> 
 
 fn make_film(options: Options) -> Bool {
   out = options.out else panic("a run that lists no jams has --out")
+  destination = Destination(out.path())
   var settings = Settings {
     rate: options.fps.units,
     fade: options.fade,
@@ -276,7 +306,7 @@ fn make_film(options: Options) -> Bool {
     })
   }
 
-  write_film(edit movie, painter, out.path(), options, jam_line) catch io.Error(e) {
+  write_film(edit movie, painter, destination, options, jam_line) catch io.Error(e) {
     fail Failure.write_failed("the film is incomplete: {e.text()}")
   }
 

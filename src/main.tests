@@ -65,10 +65,8 @@ test "without options, a film fits a screen, at 10 frames a second and 10 to a f
 }
 
 test "a long film's frames each keep a name of their own" {
-  expect [999, 1000, 123_456, 1_000_000].map(frame => "{frame_path("film", frame)}") == [
-    "film/frame_000999.ppm", "film/frame_001000.ppm", "film/frame_123456.ppm",
-    "film/frame_1000000.ppm",
-  ]
+  expect [999, 1000, 123_456, 1_000_000].map(frame_name)
+    == ["frame_000999.ppm", "frame_001000.ppm", "frame_123456.ppm", "frame_1000000.ppm"]
 }
 
 test "a window's time rounds up, as a stamp does" {
