@@ -315,6 +315,69 @@ test "a comment, or a remark that only mentions an action, isn't reported" with 
   })
 }
 
+const alike_names = "floor 8 4\nzone Z1 0 0 4 4\nzone Z12 4 0 4 4\n"
+const both_held = "0 reserve Z1 c1\n0 hold Z1 c1\n0 reserve Z12 c2\n0 hold Z12 c2\n"
+
+const cut_short: Text = "the line may be cut short, since the log ends at a zone's name "
+  + "that begins a longer one (not drawn)"
+
+test "a log that's cut inside a zone's name doesn't free another zone" with scenarios {
+  with_tool(() => {
+    write_file("plan", alike_names)
+    write_file("log", both_held + "500 release Z1")
+    expect run_command("plan log --out film --scale 8") == CommandResult {
+      exit_code: 1,
+      stdout: "11 frames of 480x112 pixels, 161.3 kB each\n",
+      stderr: "log: line 5: {cut_short}: 500 release Z1\n",
+    }
+  })
+}
+
+test "a last line is drawn if its zone's name has to be whole" with scenarios {
+  zone = each("Z1\n", "Z1\r", "Z1 ", "Z1\t", "Z1 Z1", "Z12")
+  with_tool(() => {
+    write_file("plan", alike_names)
+    write_file("log", both_held + "500 release {zone}")
+    expect run_command("plan log --out film --scale 8")
+      == printed(["16 frames of 480x112 pixels, 161.3 kB each"])
+  })
+}
+
+test "a line that may be cut short is in no jam" with scenarios {
+  with_tool(() => {
+    write_file("plan", alike_names)
+    write_file(
+      "log",
+      both_held + "1000 reserve Z1 c3\n2000 reserve Z1 c4\n3000 release Z12 c2\n4000 reserve Z1",
+    )
+    listed = printed([
+      "1. Z1 1970-01-01T00:00:01.000Z to open, peak 2, waited 3.000 s, blocked 2.000 s by c1 (line 2)",
+      "listed 1 of 1",
+    ])
+
+    expect run_command("plan log --list-jams 10 --depth 2") == CommandResult {
+      ..listed,
+      exit_code: 1,
+      stderr: "log: line 8: {cut_short}: 4000 reserve Z1\n",
+    }
+  })
+}
+
+test "a line that may be cut short gets no other report, and an unreadable one keeps its own"
+    with scenarios {
+  (line, report) = each(
+    ("500 release Z1", cut_short),
+    ("500 free Z1", "the action isn't reserve, hold or release (not drawn)"),
+    ("500 release Z", "the floor plan has no such zone (not drawn)"),
+  )
+
+  with_tool(() => {
+    write_file("plan", alike_names)
+    write_file("log", line)
+    expect run_command("plan log --list-jams 1").stderr == "log: line 1: {report}: {line}\n"
+  })
+}
+
 test "a full disk is an error" with scenarios {
   with_tool(() => {
     set_disk_fault(:full)
