@@ -11,7 +11,7 @@ import ./model { Burst, Pileup, Soon, Visit, coarsened, visits_of }
 import ./palette
 import ./samples { two_zones_text }
 import ./viewer { Image }
-import ./zone { Fault }
+import ./zone { Action, Fault }
 
 const one_visit = "1000 reserve A\n1100 hold A\n1250 release A\n"
 
@@ -375,6 +375,41 @@ test "a line that may be cut short gets no other report, and an unreadable one k
     write_file("plan", alike_names)
     write_file("log", line)
     expect run_command("plan log --list-jams 1").stderr == "log: line 1: {report}: {line}\n"
+  })
+}
+
+test "wherever a log is cut, its last line is drawn as it was written, or else reported"
+    with scenarios {
+  names: List<Text> = ["Z12", "Z1", "Z123", "Z2", "Z2é", "AZ1", "z"]
+  (zone, action) = (each(names), each(Action.all))
+  rest = each("\n", "\r\n", " c1\n")
+  var floor = "floor 28 4\n", earlier = ""
+  for at, name in names {
+    floor.add("zone {name} {4 * at} 0 4 4\n")
+    earlier.add("0 reserve {name}\n0 reserve {name}\n")
+    if action == :release { earlier.add("0 hold {name}\n") }
+  }
+
+  entry = "5 {action.name} {zone}"
+  line = entry + rest
+  is_ambiguous = ["Z1", "Z12", "Z2"].has(zone)
+  with_tool(() => {
+    write_file("plan", floor)
+    write_file("without", earlier)
+    write_file("whole", earlier + line)
+    for log in ["without", "whole"] {
+      expect render("{log} -o {log}-film --from 5 --to 5").exit_code == 0
+    }
+
+    expect frames_in("whole-film") != frames_in("without-film")
+    for length in 1..line.size {
+      write_file("cut", concat([earlier, line.bytes[..length]]))
+      result = render("cut -o film --from 5 --to 5 --replace")
+      is_drawn = length > entry.size or length == entry.size and not is_ambiguous
+      expect frames_in("film") == frames_in(if is_drawn { "whole-film" } else { "without-film" })
+      reports = if is_drawn { 0 } else { 1 }
+      expect result.stderr.lines().size == reports and result.exit_code == reports
+    }
   })
 }
 
