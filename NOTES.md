@@ -33,6 +33,8 @@
 17. A run only ever changes the folder that it began with, and never changes another run's frames
     without `--replace`.
 18. A film is never passed off as whole unless every frame was saved in one folder.
+19. Wherever a log of well-formed lines is cut, no entry is drawn on a zone that its whole line didn't
+    name.
 
 ## Other rules
 - The log and the floor plan have the formats that README.md gives.

@@ -108,6 +108,13 @@ This rule misses an entry that's run into a comment, and one that's cut short, h
 or names a zone that isn't in the plan. A line that can't be read only gets its usual report, whatever
 is run into it. And a harmless remark such as `will release CROSS soon` is reported too.
 
+A log that's copied too early can end inside a zone's name, so that `500 release Z12 c2` becomes
+`500 release Z1`. So an otherwise readable last line counts as one that can't be read if nothing follows
+its zone's name, not even a space or a line ending, and the plan has a longer name that begins with that
+one. Its one report says that it `may be cut short`. **A whole line of this kind is reported as well,**
+until it gets a line ending. A cut after the zone's name passes unseen: the entry is drawn, though its
+cart's name may be short in a list, and any later lines are missing.
+
 ## What's proved
 These hold for any log, in runs that don't panic. What they say of a frame is proved of the numbers that
 it's drawn from: each zone's queue, held state, glow level and whether it's marked. A *drawn* entry is
@@ -150,7 +157,10 @@ src/marks.stet have the rules about a whole log.
 **Lines and reports**
 - Each line but a blank or a comment becomes one entry or is listed as unreadable, with its own
   number. An entry has the action and the zone that its line names, and a line with a valid time,
-  action and zone is never refused. Entries are played in order of their milliseconds.
+  action and zone is only refused if it may be cut short. Entries are played in order of their
+  milliseconds.
+- If a log ends at a zone's name, that line only becomes an entry if no other zone's name begins with it.
+  Seeing whether the file has a last line ending is only tested.
 - An entry counts as run together just when the words after its zone have an action directly before
   a zone's name.
 - Each unreadable line, release of a zone that nobody holds, hold with no cart waiting and second hold

@@ -55,20 +55,26 @@ fn time_option(name: Str, value: Text?) -> Millis? {
   stamp.time
 }
 
+const byte_order_mark: [u8] = [0xef, 0xbb, 0xbf]
+
+// `unended` is the number of the last line, if that has no line ending.
+type TextFile { lines: List<List<u8>>, unended: Int? }
+
 // A lone CR ends a line too, or the entries after it would be skipped as a remark on the first.
-fn read_lines(path: Path) -> List<List<u8>> {
+fn read_text_file(path: Path) -> TextFile {
+  contents = io.reader(path).read_all() catch e { fail Failure.bad_input("{e}") }
+  text = contents.strip_prefix(byte_order_mark) else contents[..]
   var lines = List<List<u8>>()
-  io.reader(path).each_line(text => {
-    for line in text.trim_end_chars("\r").split('\r') { lines.push(copy line) }
-  }) catch e {
-    fail Failure.bad_input("{e}")
+  for part in (text.strip_suffix("\n") else text).split('\n') {
+    for line in part.trim_end_chars("\r").split('\r') { lines.push(copy line) }
   }
 
-  lines
+  unended = if text.last() is some('\n' | '\r') { none } else { lines.size }
+  TextFile { lines, unended }
 }
 
 fn read_plan(options: Options) -> Plan {
-  lines = read_lines(options.plan.path())
+  lines = read_text_file(options.plan.path()).lines
   plan.parse(lines) catch e {
     fail Failure.bad_input("{options.plan.text()}: line {e.line_number}: {e.mistake.message}")
   }
@@ -77,8 +83,8 @@ fn read_plan(options: Options) -> Plan {
 type ReadLog { lines: List<List<u8>>, entries: List<Entry>, has_reports: Bool }
 
 fn read_and_report_log(options: Options, floor_plan: Plan) -> ReadLog {
-  lines = read_lines(options.log.path())
-  log = zone_log.parse(lines, floor_plan)
+  TextFile { lines, unended } = read_text_file(options.log.path())
+  log = zone_log.parse(lines, floor_plan, unended)
   reported = reports.list(log, floor_plan.zones.size)
   for report in reported { io.print_error("{options.log.text()}: {report.text(lines)}") }
 

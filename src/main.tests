@@ -136,6 +136,15 @@ test "a log whose lines end in a carriage return is read to its end" with scenar
   })
 }
 
+test "a byte-order mark at the start of a file is skipped" with scenarios {
+  with_tool(() => {
+    write_file("plan", concat([[0xef, 0xbb, 0xbf], two_zones_text]))
+    write_file("log", concat([[0xef, 0xbb, 0xbf], one_visit]))
+    expect render("log -o film")
+      == CommandResult { stdout: "7 frames of 480x128 pixels, 184.3 kB each\n" }
+  })
+}
+
 // The last is what CR LF becomes when it's converted again.
 table Ending | text: Str {
   lf         | "\n"

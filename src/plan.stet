@@ -55,6 +55,10 @@ pub fn Plan.find_zone(self, name: Str) -> Size? {
   @indexes.get(name)
 }
 
+pub fn Plan.has_longer_name(self, start: [u8]) -> Bool {
+  @zones.any(zone => zone.name.size > start.size and zone.name.bytes.starts_with(start))
+}
+
 fn add_line(edit plan: Plan?, line: [u8]) {
   trimmed = line.trim()
   if trimmed.is_empty() or trimmed.starts_with("#") { return }

@@ -19,6 +19,7 @@ pub table Misprint | message: Str {
   bad_time         | "the time is neither an RFC 3339 timestamp nor whole milliseconds"
   unknown_action   | "the action isn't reserve, hold or release"
   unknown_zone     | "the floor plan has no such zone"
+  cut_short        | "the line may be cut short, since the log ends at a zone's name that begins a longer one"
 }
 
 pub data Unreadable { line_number: Int, misprint: Misprint }
@@ -46,18 +47,21 @@ pub spec fn is_in_order(entries: [Entry]) -> Bool {
 
 pub spec fn is_blank_or_comment(line: [u8]) -> Bool { (line.trim().first() else '#') == '#' }
 
-pub fn parse(lines: [List<u8>], plan: Plan) -> ZoneLog {
+// `unended` is the number of the last line, if that has no line ending.
+pub fn parse(lines: [List<u8>], plan: Plan, unended: Int? = none) -> ZoneLog {
   claim is_in_order(result.entries)
 
   // Each line that says something is an entry or is listed as unreadable, under its own number.
   claim every index, line in lines {
-    if not is_blank_or_comment(line) and parse_entry(line.trim(), index + 1, plan) returns parsed {
+    if not is_blank_or_comment(line)
+        and parse_entry(line, index + 1, plan, unended) returns parsed {
       result.entries.has(parsed.1)
     }
   }
 
   claim every index, line in lines {
-    if not is_blank_or_comment(line) and parse_entry(line.trim(), index + 1, plan) fails misprint {
+    if not is_blank_or_comment(line)
+        and parse_entry(line, index + 1, plan, unended) fails misprint {
       result.unreadable.has(Unreadable { line_number: index + 1, misprint })
     }
   }
@@ -69,20 +73,20 @@ pub fn parse(lines: [List<u8>], plan: Plan) -> ZoneLog {
   var stamped = List<(Stamp, Entry)>(), unreadable = List<Unreadable>()
   for index, line in lines {
     invariant every at, done in lines[..index] {
-      if not is_blank_or_comment(done) and parse_entry(done.trim(), at + 1, plan) returns parsed {
+      if not is_blank_or_comment(done) and parse_entry(done, at + 1, plan, unended) returns parsed {
         stamped.has(parsed)
       }
     }
 
     invariant every at, done in lines[..index] {
-      if not is_blank_or_comment(done) and parse_entry(done.trim(), at + 1, plan) fails misprint {
+      if not is_blank_or_comment(done) and parse_entry(done, at + 1, plan, unended) fails misprint {
         unreadable.has(Unreadable { line_number: at + 1, misprint })
       }
     }
 
     text = line.trim()
     if text.is_empty() or text.starts_with("#") { continue }
-    parsed = parse_entry(text, index + 1, plan) catch misprint {
+    parsed = parse_entry(line, index + 1, plan, unended) catch misprint {
       unreadable.push(Unreadable { line_number: index + 1, misprint })
       continue
     }
@@ -96,7 +100,7 @@ pub fn parse(lines: [List<u8>], plan: Plan) -> ZoneLog {
 }
 
 // Words after the zone, such as a cart's name, are never played.
-fn parse_entry(line: [u8], line_number: Int, plan: Plan) -> (Stamp, Entry) {
+fn parse_entry(line: [u8], line_number: Int, plan: Plan, unended: Int?) -> (Stamp, Entry) {
   claim if succeeds {
     result.1.line_number == line_number and result.1.time == result.0.time
   }
@@ -119,13 +123,32 @@ fn parse_entry(line: [u8], line_number: Int, plan: Plan) -> (Stamp, Entry) {
     }
   }
 
+  // If the zone's name could have gone on, it still couldn't have been another zone's.
+  claim if succeeds
+      and unended == line_number
+      and line.word_list() is [_, _, name]
+      and line.ends_with(name) {
+    every index, zone in plan.zones {
+      if zone.name.bytes.starts_with(name) { index == result.1.zone }
+    }
+  }
+
   // A line is only refused if it has to be.
   claim if line.word_list() is [time_word, action_word, zone_name, ..]
       and is_utf8(time_word)
       and parse_stamp(time_word) is not none
       and (any action: Action { action.name.bytes == action_word })
       and plan.zones.any(zone => zone.name.bytes == zone_name) {
-    succeeds
+    if unended == line_number
+        and line.word_list().size == 3
+        and line.ends_with(zone_name)
+        and plan.zones.any(
+          zone => zone.name.size > zone_name.size and zone.name.bytes.starts_with(zone_name)
+        ) {
+      fails Misprint.cut_short
+    } else {
+      succeeds
+    }
   }
 
   words = line.words().list()
@@ -133,6 +156,9 @@ fn parse_entry(line: [u8], line_number: Int, plan: Plan) -> (Stamp, Entry) {
   stamp = parse_stamp(text_of(time_word)) else fail Misprint.bad_time
   action = Action.from_name(text_of(action_word)) else fail Misprint.unknown_action
   zone = plan.find_zone(text_of(zone_name)) else fail Misprint.unknown_zone
+  ends_at_zone = unended == line_number and words.size == 3 and line.ends_with(zone_name)
+  if ends_at_zone and plan.has_longer_name(zone_name) { fail Misprint.cut_short }
+
   is_run_together = has_action_and_zone(words[3..], plan)
   (stamp, Entry { line_number, time: stamp.time, action, zone, is_run_together })
 }
