@@ -757,6 +757,29 @@ test "the example has one jam, behind the cart that stalled" with scenarios {
   })
 }
 
+test "a zone's number can't be taken for its queue" with scenarios {
+  with_tool(() => {
+    write_file("plan", "floor 8 4\nzone 7 0 0 1 1\nzone 8 2 0 1 1\nzone 30 4 0 4 4\n")
+    zones = List.filled(12, 7) + List.filled(7, 8) + List.filled(2, 30)
+    write_file("log", List.filled_by(21, at => "0 reserve {zones[at]} c{at + 1}\n").join(""))
+    expect run_command("plan log --out numbers --scale 16 --to 0")
+      == printed(["1 frame of 480x144 pixels, 207.4 kB each"])
+
+    image = Image.of(frames_in("numbers")[0])
+    places = [Rect.at(176, 40, 16, 16), Rect.at(208, 40, 16, 16), Rect.at(240, 40, 64, 64)]
+    expect places.map(place => image.text(place, palette.ink)) == ["", "7", "#30 || 2"]
+  })
+}
+
+test "lists and reports keep a numbered zone's plain name" with scenarios {
+  with_tool(() => {
+    write_file("plan", "floor 1 1\nzone 7 0 0 1 1\n")
+    write_file("log", "0 reserve 7\n0 release 7\n")
+    result = run_command("plan log --list-jams 1 --depth 1")
+    expect result.stdout.starts_with("1. 7 1970") and result.stderr.ends_with(": 0 release 7\n")
+  })
+}
+
 fn printed(lines: [Text]) -> CommandResult { CommandResult { stdout: lines.join("\n") + "\n" } }
 
 fn list_bays(log: Str, options: Str) -> CommandResult {

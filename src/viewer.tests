@@ -97,7 +97,7 @@ const glyphs: Map<Shape, Char> = draw_glyphs()
 fn draw_glyphs() -> Map<Shape, Char> {
   var shapes = Map<Shape, Char>()
   for size in [1, 2] {
-    for character in "ABCDEFGHIJKLMNOPQRSTUVWXYZ0123456789-.:".chars {
+    for character in "ABCDEFGHIJKLMNOPQRSTUVWXYZ0123456789-.:#".chars {
       var page = Canvas.new(font.width("{character}", size), font.height * size, hex(0))
       font.draw(edit page, "{character}", 0, 0, size, hex(1))
       image = Image.of(page.ppm())
