@@ -163,6 +163,30 @@ test "a label is exact, or else it's left out" (
   expect digits.size > 0 or queue == 0 or height < 15 or width < 6 * "{queue}".size + 14
 }
 
+test "a bare number in a zone of any size is its count" {
+  (name, shown) = each(
+    ("7", "#7"),
+    ("0", "#0"),
+    ("007", "#007"),
+    ("12", "#12"),
+    ("99999999999999999999", "#99999999999999999999"),
+    ("#7", "#7"),
+    ("7#", "7#"),
+    ("7a", "7A"),
+  )
+
+  queue = each(0, 7, 12, 1000)
+  count = if queue > 0 { "{queue}" } else { "" }
+  fitting = ["", count, "{shown}", shown + count]
+  for height in [14, 15, 16, 24, 47, 48] {
+    for width in List.filled_by(63, at => 8 + at) + [300] {
+      text = labels(width, height, name, queue).bytes.filter(byte => byte is not ' ' | '|' | '=')
+      expect fitting.any(label => label.bytes == text)
+      if width == 300 and height > 14 { expect text == (shown + count).bytes }
+    }
+  }
+}
+
 test "no count looks negative, in a zone of any width" {
   width = each(8..=130)
   expect not labels(width, each(24, 60), "A", each(2, 9, 10, 100)).has('-')
