@@ -35,6 +35,7 @@
 18. A film is never passed off as whole unless every frame was saved in one folder.
 19. Wherever a log of well-formed lines is cut, no entry is drawn on a zone that its whole line didn't
     name.
+20. A bare number in a zone is always its count of waiting carts.
 
 ## Other rules
 - The log and the floor plan have the formats that README.md gives.
@@ -61,7 +62,8 @@
 - A fade starts from the glow that the queue had at the release. A second release with no
   reservation in between neither restarts nor lengthens it.
 - Zone names are case-sensitive, but are drawn in capitals, with `?` for a character that the font
-  lacks. A name or a count that doesn't fit in its zone is left out.
+  lacks. It has `#`, so zones named `7` and `#7` look alike. A name or a count that doesn't fit in its
+  zone is left out.
 - Each waiting cart gets a box beside the count. If they don't all fit they become one bar, which is
   left out where there isn't room for three boxes.
 - A cell is at least 8 pixels across, and the floor at most 16,000, so a plan has at most 2,000 cells

@@ -4,6 +4,8 @@ Replays a traffic controller's zone log as numbered PPM frames. A zone glows bri
 grows, and fades after its release. Its outline says whether it's free (gray), reserved (dashed) or
 held (cyan), and its bottom edge counts the waiting carts. A zone that's too small for its count gets no
 other sign of its queue, so use `--mark-jams` to see its jams, or a larger `--scale` to see the count.
+A name that's only digits is drawn with `#` before it, or left out if that doesn't fit, so a bare number
+in a zone is always its count. Lists and reports keep the plain name.
 
     stet build
     tmp/main example/floor.txt example/jam.log --out tmp/film

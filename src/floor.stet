@@ -135,8 +135,10 @@ fn draw_labels(edit canvas: Canvas, zone: Rect, name: Str, queue: Int) {
     }
   }
 
-  if [size, 1].first_where(each => font.width(name, each) <= room.width()) is some(fitting) {
-    draw_label(edit canvas, name, room.left, room.top, fitting)
+  // A bare number is always a count.
+  title = if name.bytes.all(byte => byte.is_digit()) { "#{name}" } else { "{name}" }
+  if [size, 1].first_where(each => font.width(title, each) <= room.width()) is some(fitting) {
+    draw_label(edit canvas, title, room.left, room.top, fitting)
   }
 }
 

@@ -6,7 +6,7 @@ const glyph_width = 5
 const advance = glyph_width + 1
 
 // The sheet has these characters in this order, in bands of `per_band`.
-const characters = "ABCDEFGHIJKLMNOPQRSTUVWXYZ0123456789-_.:/+? "
+const characters = "ABCDEFGHIJKLMNOPQRSTUVWXYZ0123456789-_.:/+? #"
 const per_band = 15
 
 const sheet = """
@@ -26,13 +26,13 @@ const sheet = """
   #.... #..#. #..#. ....# ..#.. #...# .#.#. #.#.# #...# ..#.. #.... #...# ..#.. .#... ....#
   #.... .##.# #...# ####. ..#.. .###. ..#.. .#.#. #...# ..#.. ##### .###. .###. ##### ####.
 
-  ...#. ##### ..##. ##### .###. .###. ..... ..... ..... ..... ....# ..... .###. .....
-  ..##. #.... .#... ....# #...# #...# ..... ..... ..... .##.. ....# ..#.. #...# .....
-  .#.#. ####. #.... ...#. #...# #...# ..... ..... ..... .##.. ...#. ..#.. ....# .....
-  #..#. ....# ####. ..#.. .###. .#### .###. ..... ..... ..... ..#.. ##### ...#. .....
-  ##### ....# #...# .#... #...# ....# ..... ..... ..... .##.. .#... ..#.. ..#.. .....
-  ...#. #...# #...# .#... #...# ...#. ..... ..... .##.. .##.. #.... ..#.. ..... .....
-  ...#. .###. .###. .#... .###. .##.. ..... ##### .##.. ..... #.... ..... ..#.. .....
+  ...#. ##### ..##. ##### .###. .###. ..... ..... ..... ..... ....# ..... .###. ..... .#.#.
+  ..##. #.... .#... ....# #...# #...# ..... ..... ..... .##.. ....# ..#.. #...# ..... .#.#.
+  .#.#. ####. #.... ...#. #...# #...# ..... ..... ..... .##.. ...#. ..#.. ....# ..... #####
+  #..#. ....# ####. ..#.. .###. .#### .###. ..... ..... ..... ..#.. ##### ...#. ..... .#.#.
+  ##### ....# #...# .#... #...# ....# ..... ..... ..... .##.. .#... ..#.. ..#.. ..... #####
+  ...#. #...# #...# .#... #...# ...#. ..... ..... .##.. .##.. #.... ..#.. ..... ..... .#.#.
+  ...#. .###. .###. .#... .###. .##.. ..... ##### .##.. ..... #.... ..... ..#.. ..... .#.#.
   """
 
 const sheet_rows: List<Text> = sheet.lines().map(row => "{row}")

@@ -34,6 +34,10 @@ test "each digit has its own shape" {
   ]
 }
 
+test "a number sign has its own shape" {
+  expect drawn("#") == [".#.#.", ".#.#.", "#####", ".#.#.", "#####", ".#.#.", ".#.#."]
+}
+
 test "no two characters look alike" {
   expect Set.of(characters.char_list().map(character => drawn("{character}"))).size
     == characters.size
