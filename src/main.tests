@@ -519,6 +519,21 @@ test "a folder is the same with a dot or a slash after its name" with scenarios 
   })
 }
 
+fn set_mode(path: Path, mode: Int) {
+  main_host().run_function(() => file_details.chmod(path, mode) catch e { panic("{e}") })
+}
+
+test "a folder that may not be changed isn't blamed on the one before `..`" with scenarios {
+  with_tool(() => {
+    write_file("shut/notes.txt", "mine")
+    set_mode("shut", 0o555)
+    expect render("log -o shut/../shut/film") == CommandResult {
+      exit_code: 3,
+      stderr: "zone-film: the film is incomplete: \"shut/../shut/film\": access is denied\n",
+    }
+  })
+}
+
 test "two runs at once don't mix their frames" with scenarios {
   command = "plan log -o film --scale 8 {each("", "--replace")}"
   with_tool(() => check_concurrent("{command} --to 1100", "{command} --from 1200 --to 1200"))

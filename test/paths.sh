@@ -18,9 +18,30 @@ refused() {
   fi
 }
 
+# no_folder FOLDER [AS_PRINTED]
 no_folder() {
-  refused 3 "the film is incomplete: \"$1\": the folder before \`..\` has to exist" plan log --out "$1"
+  advice='the folder before `..` has to exist'
+  refused 3 "the film is incomplete: \"${2:-$1}\": $advice" plan log --out "$1"
 }
 
 no_folder new/../film
 test ! -e new -a ! -e film
+
+mkdir there
+for folder in new/.. new/../ new/../film/. new/../there new/../a/b there/new/../../film \
+  there/../new/../film "$PWD/new/../film"; do
+  no_folder "$folder"
+done
+
+no_folder new/./../film new/../film
+
+# The folder before each of these `..` is there, so it's never blamed.
+for folder in there/.. there/../one/. there/../two/deep "../${PWD##*/}/three"; do
+  "$PROGRAM" plan log --out "$folder" --scale 8 --to 0 > out
+  test -f "$folder/frame_000000.ppm"
+done
+
+refused 3 "the film is incomplete: \"plan/../film\": it isn't a folder" plan log --out plan/../film
+ln -s nowhere dangling
+folder="../${PWD##*/}/dangling"
+refused 3 "the film is incomplete: \"$folder\": no such file or folder" plan log --out "$folder"
