@@ -24,6 +24,7 @@ It exits with 0 if all is well, 1 if the film or the list was written but some l
 2 if the options or the files can't be used or the film is too long, and 3 if the film or the list
 couldn't be written.
 
+The `--out` folder is made if it's missing, with any above it, but a folder before `..` has to exist.
 A run keeps to the folder that it began with, even if that name is then given to another. If the folder
 is renamed, the film is finished there. If it's removed, the run exits with 3.
 

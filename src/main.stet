@@ -7,6 +7,7 @@ import io
 import printf
 import system
 import time
+import unix { FileInfo }
 import ./film { Film, FrameLimit, NoFilm, Settings, TooLong }
 import ./floor { Scale }
 import ./glow { FadeFrames }
@@ -53,6 +54,12 @@ fn time_option(name: Str, value: Text?) -> Millis? {
   stamp =
     zone_log.parse_stamp(word) else fail Failure.bad_input("{name}: {Misprint.bad_time.message}")
   stamp.time
+}
+
+// Whether it was package.stet's limits that denied a call, and not a file's permissions. Call
+// `FileInfo.forget_causes` before the call.
+fn is_refused_by_limits(error: io.Error) -> Bool {
+  error.reason is :denied and FileInfo.take_cause(:denied) is none
 }
 
 const byte_order_mark: [u8] = [0xef, 0xbb, 0xbf]
@@ -135,7 +142,25 @@ fn Destination.new(path: Path) -> Destination {
 }
 
 fn Destination.open_or_create(take self) -> io.Folder {
-  take @existing else io.Folder.open_or_create(@path)
+  if take @existing is some(folder) { return folder }
+
+  FileInfo.forget_causes()
+  io.Folder.open_or_create(@path) catch e {
+    // The limits refuse a path whose `..` can't be followed, since they can't tell where it leads.
+    if (e.reason is :missing or is_refused_by_limits(e)) and has_folder_before_dots(@path) {
+      fail Failure.write_failed(
+        "the film is incomplete: \"{@path}\": the folder before `..` has to exist"
+      )
+    }
+
+    fail e
+  }
+}
+
+fn has_folder_before_dots(path: Path) -> Bool {
+  text = path.display()
+  names = text.split('/').filter(name => name is not "" | ".")
+  names.find_where(name => name != "..") is some(first) and names[first..].has("..")
 }
 
 fn write_film(
