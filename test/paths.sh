@@ -45,3 +45,21 @@ refused 3 "the film is incomplete: \"plan/../film\": it isn't a folder" plan log
 ln -s nowhere dangling
 folder="../${PWD##*/}/dangling"
 refused 3 "the film is incomplete: \"$folder\": no such file or folder" plan log --out "$folder"
+
+# linked INPUT SUGGESTED_FOLDER ARGUMENTS...
+linked() {
+  message="\"$1\" can't be read, since it's reached by a link inside the --out folder. \
+Put the film in a subfolder, such as \"$2\"."
+  subfolder=$2
+  shift 2
+  refused 2 "$message" "$@"
+
+  # The advice has to work.
+  "$PROGRAM" "$1" "$2" --out "$subfolder" --scale 8 --to 0 > out
+  rm -r "$subfolder"
+}
+
+mkdir incident
+ln -s ../plan incident/floor.txt
+linked incident/floor.txt incident/film incident/floor.txt log --out incident
+test "$(ls incident)" = floor.txt
