@@ -534,6 +534,16 @@ test "a folder that may not be changed isn't blamed on the one before `..`" with
   })
 }
 
+test "an input that its user may not read isn't blamed on a link" with scenarios {
+  input = each("film/logs/today", "film/shortcut")
+  with_tool(() => {
+    write_file("film/logs/today", one_visit)
+    make_link("logs/today", "film/shortcut")
+    set_mode(each("film/logs/today", "film/logs"), 0)
+    expect render("{input} -o film") == refusal("\"{input}\": access is denied")
+  })
+}
+
 test "two runs at once don't mix their frames" with scenarios {
   command = "plan log -o film --scale 8 {each("", "--replace")}"
   with_tool(() => check_concurrent("{command} --to 1100", "{command} --from 1200 --to 1200"))

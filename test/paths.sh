@@ -63,3 +63,24 @@ mkdir incident
 ln -s ../plan incident/floor.txt
 linked incident/floor.txt incident/film incident/floor.txt log --out incident
 test "$(ls incident)" = floor.txt
+
+# The link may be the input or a folder above it, and other links may lead to either path.
+mkdir logs
+cp log logs/today.log
+ln -s ../logs incident/logs
+ln -s "$PWD/log" incident/zones.log
+ln -s incident/floor.txt shortcut
+ln -s incident alias
+linked incident/zones.log incident/film plan incident/zones.log --out incident/ --replace
+linked incident/logs/today.log incident/film plan incident/logs/today.log --out incident
+linked shortcut incident/film shortcut log --out incident
+linked alias/floor.txt incident/film alias/floor.txt log --out incident
+linked incident/floor.txt alias/film incident/floor.txt log --out alias
+(cd incident && linked logs/today.log ./film ../plan logs/today.log --out .)
+
+# A link that stays in the folder is followed, and a listing has no folder.
+cp plan incident/copy.txt
+ln -s copy.txt incident/inside.txt
+"$PROGRAM" incident/inside.txt log --out incident --scale 8 --to 0 > out
+"$PROGRAM" incident/floor.txt incident/logs/today.log --list-jams 1 > out
+refused 2 '"incident/missing": no such file or folder' plan incident/missing --out incident
