@@ -28,6 +28,11 @@ The `--out` folder is made if it's missing, with any above it, but a folder befo
 A run keeps to the folder that it began with, even if that name is then given to another. If the folder
 is renamed, the film is finished there. If it's removed, the run exits with 3.
 
+**The plan and the log can't be reached by a link that leads out of the `--out` folder,** such as
+`incident/floor.txt` with `--out incident`, or a log in a linked folder with `--out .`. That's refused
+with exit code 2, after a line about package.stet that you can ignore. Put the film in a subfolder, as
+in `--out incident/film`.
+
 ## Jams
 `--list-jams N` prints the N worst jams, with times in UTC. It makes no film and changes no file, so
 it's refused with `--out`, `--replace`, `--jam` or `--mark-jams`, and `--max-frames` doesn't apply.
@@ -203,6 +208,7 @@ read the clock, names, counts, outlines and glows back from the saved files (src
 - The files' names and format, which files `--replace` removes, and that it spares the plan and the log.
 - Two runs at once, a folder that's removed or renamed during a run, a full disk, and a standard output or
   error that can't be written.
+- The ways to write the `--out` folder, and the refusal of an input that's reached by a link inside it.
 
 ## What's checked as it runs
 Drawing outside the picture, asking for frames out of order and a number that overflows would each be a

@@ -62,14 +62,29 @@ fn is_refused_by_limits(error: io.Error) -> Bool {
   error.reason is :denied and FileInfo.take_cause(:denied) is none
 }
 
+fn read_input(path: Path, out: cli.File?) -> List<u8> {
+  FileInfo.forget_causes()
+  io.reader(path).read_all() catch e {
+    // The limits list both inputs, but let no link lead out of a folder that may be edited.
+    if out is some(folder) and is_refused_by_limits(e) {
+      fail Failure.bad_input(
+        "\"{path}\" can't be read, since it's reached by a link inside the --out folder. "
+          + "Put the film in a subfolder, such as \"{folder.text().trim_end_chars("/")}/film\"."
+      )
+    }
+
+    fail Failure.bad_input("{e}")
+  }
+}
+
 const byte_order_mark: [u8] = [0xef, 0xbb, 0xbf]
 
 // `unended` is the number of the last line, if that has no line ending.
 type TextFile { lines: List<List<u8>>, unended: Int? }
 
 // A lone CR ends a line too, or the entries after it would be skipped as a remark on the first.
-fn read_text_file(path: Path) -> TextFile {
-  contents = io.reader(path).read_all() catch e { fail Failure.bad_input("{e}") }
+fn read_text_file(path: Path, out: cli.File?) -> TextFile {
+  contents = read_input(path, out)
   text = contents.strip_prefix(byte_order_mark) else contents[..]
   var lines = List<List<u8>>()
   for part in (text.strip_suffix("\n") else text).split('\n') {
@@ -81,7 +96,7 @@ fn read_text_file(path: Path) -> TextFile {
 }
 
 fn read_plan(options: Options) -> Plan {
-  lines = read_text_file(options.plan.path()).lines
+  lines = read_text_file(options.plan.path(), options.out).lines
   plan.parse(lines) catch e {
     fail Failure.bad_input("{options.plan.text()}: line {e.line_number}: {e.mistake.message}")
   }
@@ -90,7 +105,7 @@ fn read_plan(options: Options) -> Plan {
 type ReadLog { lines: List<List<u8>>, entries: List<Entry>, has_reports: Bool }
 
 fn read_and_report_log(options: Options, floor_plan: Plan) -> ReadLog {
-  TextFile { lines, unended } = read_text_file(options.log.path())
+  TextFile { lines, unended } = read_text_file(options.log.path(), options.out)
   log = zone_log.parse(lines, floor_plan, unended)
   reported = reports.list(log, floor_plan.zones.size)
   for report in reported { io.print_error("{options.log.text()}: {report.text(lines)}") }
