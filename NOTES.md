@@ -1,10 +1,7 @@
 # Notes
 
 ## Open questions about the spec
-- Should a jam's band show from the jam's start? A queue only counts as a jam once it reaches `--depth`,
-  so a band before then would show what was logged after the frame's time, against SPEC.md and rule 1.
-  The ticket for `--mark-jams` doesn't lift that rule, and its cases fit either answer. So for now the
-  band begins when the queue reaches the depth, and the first frames of a `--jam` film may have none.
+None.
 
 ## Rules that must always hold
 1. A frame never shows anything that was logged after its time, and it shows all that was logged by then.
