@@ -208,9 +208,12 @@ fn write_film(
   claim Destination.open_or_create.calls.size == 1
   claim before io.Folder.save(into, _, _, _, _) { Destination.open_or_create returned into }
   claim before io.Folder.remove(from, _, _) { Destination.open_or_create returned from }
+  claim before io.Folder.open_or_create(path) { path == old destination.path }
+
+  // List only std's calls here. A helper of ours would be let off with all that it does.
   claim never uses files except [
     files.read,
-    Destination.open_or_create,
+    io.Folder.open_or_create,
     io.Folder.lock,
     io.Folder.remove,
     io.Folder.save,
