@@ -1,5 +1,5 @@
 import ./model { Burst, Soon, Visit, coarsened, log_of, visits_of }
-import ./samples { lines_of, two_zones }
+import ./samples { lines_of, one_visit, two_zones }
 
 const usual = Settings { rate: 10_000, fade: 3, max_frames: 10_000 }
 
@@ -9,8 +9,6 @@ fn scenes(log: Str, settings: Settings = usual) -> List<Scene> {
   for frame in 0..film.frame_count { all.push(film.scene(frame)) }
   all
 }
-
-const one_visit = "1000 reserve A\n1100 hold A\n1250 release A\n"
 
 test "a film runs from the first entry until the last release is dark" {
   all = scenes(one_visit)

@@ -192,11 +192,19 @@ test "no count looks negative, in a zone of any width" {
   expect not labels(width, each(24, 60), "A", each(2, 9, 10, 100)).has('-')
 }
 
+// A zone that's the whole canvas, so that drawing outside it would panic.
+fn lone_zone(width: Int, height: Int, scale: Scale, look: Look, name: Str = "PACK") -> Canvas {
+  text = "floor {width} {height}\nzone {name} 0 0 {width} {height}"
+  whole = Layout { bounds: Rect.at(0, 0, width * scale, height * scale), scale }
+  var page = Canvas.new(width * scale, height * scale, palette.panel)
+  draw_zones(edit page, whole, plan.parse(lines_of(text)) catch _ { panic("it's valid") }, [look])
+  page
+}
+
 type Side = Int where 1 <= it <= 5
 type SmallScale = Int where 8 <= it <= 30
 type Digits = Int where 0 <= it <= 12
 
-// The zone is the whole canvas, so drawing outside it would panic.
 test "any zone keeps its labels inside, and shows the faintest glow" (
   width: Side,
   height: Side,
@@ -205,26 +213,12 @@ test "any zone keeps its labels inside, and shows the faintest glow" (
   queue: u32,
   is_held: Bool,
 ) {
-  text = "floor {width} {height}\nzone W{"8".repeat(name_length)} 0 0 {width} {height}"
-  whole = Layout { bounds: Rect.at(0, 0, width * scale, height * scale), scale }
+  name = "W" + "8".repeat(name_length)
   pictures = [0, 1].map(level => {
-    var page = Canvas.new(width * scale, height * scale, palette.panel)
-    draw_zones(edit page, whole, plan.parse(lines_of(text)), [
-      Look { glow: u8(level), queue, is_held },
-    ])
-    page.ppm()
+    lone_zone(width, height, scale, Look { glow: u8(level), queue, is_held }, name).ppm()
   })
 
   expect pictures[0] != pictures[1]
-}
-
-// A zone that's the whole canvas, so that drawing outside it would panic.
-fn lone_zone(width: Int, height: Int, scale: Scale, look: Look) -> Canvas {
-  text = "floor {width} {height}\nzone PACK 0 0 {width} {height}"
-  whole = Layout { bounds: Rect.at(0, 0, width * scale, height * scale), scale }
-  var page = Canvas.new(width * scale, height * scale, palette.panel)
-  draw_zones(edit page, whole, plan.parse(lines_of(text)) catch _ { panic("it's valid") }, [look])
-  page
 }
 
 // From the left edge to the middle, with o for the outline, # for the band and a dot for the glow.

@@ -9,11 +9,9 @@ import ./canvas { Rect }
 import ./film { Look }
 import ./model { Burst, Pileup, Soon, Visit, coarsened, visits_of }
 import ./palette
-import ./samples { two_zones_text }
+import ./samples { one_visit, two_zones_text }
 import ./viewer { Image }
 import ./zone { Action, Fault }
-
-const one_visit = "1000 reserve A\n1100 hold A\n1250 release A\n"
 
 fn with_tool(scene: fn()) {
   scenarios.run(
@@ -22,6 +20,12 @@ fn with_tool(scene: fn()) {
     files: [("plan", two_zones_text), ("log", one_visit)],
     scene,
   )
+}
+
+fn run_on(plan: [u8], log: [u8], options: Str) -> CommandResult {
+  write_file("plan", plan)
+  write_file("log", log)
+  run_command("plan log {options}")
 }
 
 fn render(arguments: Str) -> CommandResult { run_command("plan {arguments} --scale 8 --fade 3") }
@@ -45,8 +49,7 @@ fn is_zone_a_dark(frame: [u8]) -> Bool {
 
 test "a film's last frame is the first in which the released zone is dark" with scenarios {
   with_tool(() => {
-    expect render("log -o film")
-      == CommandResult { stdout: "7 frames of 480x128 pixels, 184.3 kB each\n" }
+    expect render("log -o film") == printed(["7 frames of 480x128 pixels, 184.3 kB each"])
     expect frames_in("film").map(is_zone_a_dark) == [false, false, false, false, false, false, true]
   })
 }
@@ -60,7 +63,7 @@ test "without options, a film fits a screen, at 10 frames a second and 10 to a f
   with_tool(() => {
     write_file("strip", "floor 100 1\nzone A 0 0 1 1")
     expect run_command("strip log -o film")
-      == CommandResult { stdout: "14 frames of 1200x92 pixels, 331.2 kB each\n" }
+      == printed(["14 frames of 1200x92 pixels, 331.2 kB each"])
   })
 }
 
@@ -131,8 +134,7 @@ test "no bytes in a comment, or after a zone, change the film" (bytes: List<u8>)
 test "a log whose lines end in a carriage return is read to its end" with scenarios {
   with_tool(() => {
     write_file("log", one_visit.replace("\n", "\r"))
-    expect render("log -o film")
-      == CommandResult { stdout: "7 frames of 480x128 pixels, 184.3 kB each\n" }
+    expect render("log -o film") == printed(["7 frames of 480x128 pixels, 184.3 kB each"])
   })
 }
 
@@ -140,8 +142,7 @@ test "a byte-order mark at the start of a file is skipped" with scenarios {
   with_tool(() => {
     write_file("plan", concat([[0xef, 0xbb, 0xbf], two_zones_text]))
     write_file("log", concat([[0xef, 0xbb, 0xbf], one_visit]))
-    expect render("log -o film")
-      == CommandResult { stdout: "7 frames of 480x128 pixels, 184.3 kB each\n" }
+    expect render("log -o film") == printed(["7 frames of 480x128 pixels, 184.3 kB each"])
   })
 }
 
@@ -182,6 +183,8 @@ test "a second hold is reported, and drawn" with scenarios {
   })
 }
 
+const has_frames = "the folder already has frames: choose another, or add --replace"
+
 fn refusal(message: Str) -> CommandResult {
   CommandResult { exit_code: 2, stderr: "zone-film: {message}\n" }
 }
@@ -213,10 +216,10 @@ const reset_clock = """
   2027-01-07T08:00:02Z release A c1
   """
 
+fn run_bays(log: Str, options: Str) -> CommandResult { run_on(two_bays, log, options) }
+
 fn film_bays(log: Str, options: Str = "") -> CommandResult {
-  write_file("plan", two_bays)
-  write_file("log", log)
-  run_command("plan log --out film --scale 8 {options}")
+  run_bays(log, "--out film --scale 8 {options}")
 }
 
 fn too_long(frames: Str, limit: Str, ends: Str = "") -> CommandResult {
@@ -254,14 +257,13 @@ test "the fade counts toward the limit, and a refused film doesn't replace the l
     with scenarios {
   with_tool(() => {
     expect film_bays(cart_visit, "--max-frames 16")
-      == CommandResult { stdout: "16 frames of 480x112 pixels, 161.3 kB each\n" }
+      == printed(["16 frames of 480x112 pixels, 161.3 kB each"])
     earlier = frames_in("film")
 
     start = " Its first entry is line 1, at 1970-01-01T00:00:01.000Z."
     end = " Its last entry is line 3, at 1970-01-01T00:00:01.500Z."
     expect film_bays(cart_visit, "--max-frames 15 --replace") == too_long("16", "15", start + end)
-    expect film_bays(cart_visit)
-      == refusal("the folder already has frames: choose another, or add --replace")
+    expect film_bays(cart_visit) == refusal(has_frames)
     expect frames_in("film") == earlier
   })
 }
@@ -280,7 +282,7 @@ test "the limit is a whole number of at least 1" with scenarios {
 test "a window leaves a stray stamp out" with scenarios {
   with_tool(() => {
     expect film_bays(reset_clock, "--from 2027-01-07T08:00:00Z")
-      == CommandResult { stdout: "31 frames of 480x112 pixels, 161.3 kB each\n" }
+      == printed(["31 frames of 480x112 pixels, 161.3 kB each"])
   })
 }
 
@@ -290,8 +292,8 @@ test "an entry that's run into the line before it is reported, and isn't drawn" 
   with_tool(() => {
     expect film_bays("1000 reserve A cart-1\n1100 hold A cart-11500 release A cart-1\n")
       == CommandResult {
+        ..printed(["12 frames of 480x112 pixels, 161.3 kB each"]),
         exit_code: 1,
-        stdout: "12 frames of 480x112 pixels, 161.3 kB each\n",
         stderr: "log: line 2: {run_together}: 1100 hold A cart-11500 release A cart-1\n",
       }
 
@@ -319,8 +321,7 @@ test "a comment, or a remark that only mentions an action, isn't reported" with 
     1500 release A cart-1
     """
   with_tool(() => {
-    expect film_bays(log)
-      == CommandResult { stdout: "16 frames of 480x112 pixels, 161.3 kB each\n" }
+    expect film_bays(log) == printed(["16 frames of 480x112 pixels, 161.3 kB each"])
   })
 }
 
@@ -332,11 +333,10 @@ const cut_short: Text = "the line may be cut short, since the log ends at a zone
 
 test "a log that's cut inside a zone's name doesn't free another zone" with scenarios {
   with_tool(() => {
-    write_file("plan", alike_names)
-    write_file("log", both_held + "500 release Z1")
-    expect run_command("plan log --out film --scale 8") == CommandResult {
+    log = both_held + "500 release Z1"
+    expect run_on(alike_names, log, "--out film --scale 8") == CommandResult {
+      ..printed(["11 frames of 480x112 pixels, 161.3 kB each"]),
       exit_code: 1,
-      stdout: "11 frames of 480x112 pixels, 161.3 kB each\n",
       stderr: "log: line 5: {cut_short}: 500 release Z1\n",
     }
   })
@@ -345,26 +345,20 @@ test "a log that's cut inside a zone's name doesn't free another zone" with scen
 test "a last line is drawn if its zone's name has to be whole" with scenarios {
   zone = each("Z1\n", "Z1\r", "Z1 ", "Z1\t", "Z1 Z1", "Z12")
   with_tool(() => {
-    write_file("plan", alike_names)
-    write_file("log", both_held + "500 release {zone}")
-    expect run_command("plan log --out film --scale 8")
+    expect run_on(alike_names, both_held + "500 release {zone}", "--out film --scale 8")
       == printed(["16 frames of 480x112 pixels, 161.3 kB each"])
   })
 }
 
 test "a line that may be cut short is in no jam" with scenarios {
   with_tool(() => {
-    write_file("plan", alike_names)
-    write_file(
-      "log",
-      both_held + "1000 reserve Z1 c3\n2000 reserve Z1 c4\n3000 release Z12 c2\n4000 reserve Z1",
-    )
+    log = both_held + "1000 reserve Z1 c3\n2000 reserve Z1 c4\n3000 release Z12 c2\n4000 reserve Z1"
     listed = printed([
       "1. Z1 1970-01-01T00:00:01.000Z to open, peak 2, waited 3.000 s, blocked 2.000 s by c1 (line 2)",
       "listed 1 of 1",
     ])
 
-    expect run_command("plan log --list-jams 10 --depth 2") == CommandResult {
+    expect run_on(alike_names, log, "--list-jams 10 --depth 2") == CommandResult {
       ..listed,
       exit_code: 1,
       stderr: "log: line 8: {cut_short}: 4000 reserve Z1\n",
@@ -381,9 +375,7 @@ test "a line that may be cut short gets no other report, and an unreadable one k
   )
 
   with_tool(() => {
-    write_file("plan", alike_names)
-    write_file("log", line)
-    expect run_command("plan log --list-jams 1").stderr == "log: line 1: {report}: {line}\n"
+    expect run_on(alike_names, line, "--list-jams 1").stderr == "log: line 1: {report}: {line}\n"
   })
 }
 
@@ -447,8 +439,7 @@ test "an earlier film is kept, unless it's to be replaced" with scenarios {
   with_tool(() => {
     expect render("log -o film").exit_code == 0
     earlier = frames_in("film")
-    expect render("log -o film --fps 1")
-      == refusal("the folder already has frames: choose another, or add --replace")
+    expect render("log -o film --fps 1") == refusal(has_frames)
     expect render("missing -o film --replace").exit_code == 2
     expect frames_in("film") == earlier
 
@@ -599,8 +590,13 @@ fn stamp(time: Int) -> Text {
   }
 }
 
+// The model's zone B is the right bay.
+fn bay_name(is_in_b: Bool) -> Str {
+  if is_in_b { "PACK" } else { "A" }
+}
+
 fn line_of(visit: Visit) -> Text {
-  "{stamp(visit.time)} {visit.action.name} {if visit.is_in_b { "B" } else { "A" }}"
+  "{stamp(visit.time)} {visit.action.name} {bay_name(visit.is_in_b)}"
 }
 
 table wording(fault: Fault) -> Str {
@@ -627,17 +623,14 @@ fn expect_to_show(image: Image, zone: Rect, name: Str, look: Look) {
 
 // Compares all that a reviewer gets from the real command with the model.
 fn expect_the_models_film(visits: [Visit], fps: Int, fade: u32, from: Soon?, to: Soon?) {
-  write_file("bays", "floor 8 4\nzone A 0 0 4 4\nzone B 4 0 4 4")
-  write_file("shift", "# Day shift\n" + visits.map(line_of).join("\n"))
-  var command = "bays shift -o film --scale 8 --fps {fps} --fade {fade}"
-  if from is some(time) { command.add(" --from {stamp(time)}") }
-  if to is some(time) { command.add(" --to {stamp(time)}") }
-  result = run_command(command)
+  log = "# Day shift\n" + visits.map(line_of).join("\n")
+  window = window_options(from.map(time => time), to.map(time => time))
+  result = film_bays(log, "--fps {fps} --fade {fade}{window}")
 
   var reports = List<Text>()
   for at, found in model.faults(visits) {
     fault = found else continue
-    reports.push("shift: line {at + 2}: {wording(fault)}: {line_of(visits[at])}")
+    reports.push("log: line {at + 2}: {wording(fault)}: {line_of(visits[at])}")
   }
 
   scenes = model.film(visits, Settings {
@@ -660,8 +653,8 @@ fn expect_the_models_film(visits: [Visit], fps: Int, fade: u32, from: Soon?, to:
     image = Image.of(frames[number])
     seconds = "{(scene.time / 1000).zero_pad(2)}.{(scene.time % 1000).zero_pad(3)}"
     expect image.text(Rect.at(0, 0, 480, 40), palette.ink) == "2027-01-07 08:15:{seconds} UTC"
-    expect_to_show(image, Rect.at(208, 40, 32, 32), "A", scene.zones[0])
-    expect_to_show(image, Rect.at(240, 40, 32, 32), "B", scene.zones[1])
+    expect_to_show(image, left_bay, "A", scene.zones[0])
+    expect_to_show(image, right_bay, "PACK", scene.zones[1])
   }
 }
 
@@ -702,8 +695,7 @@ fn expected_ends(visits: [Visit], from: Soon?, to: Soon?) -> Text {
   var ends = ""
   for (which, option, found) in [("first", from, drawn.first()), ("last", to, drawn.last())] {
     if option is none and found is some(at) {
-      time = "2027-01-07T08:15:00.{visits[at].time.zero_pad(3)}Z"
-      ends.add(" Its {which} entry is line {at + 1}, at {time}.")
+      ends.add(" Its {which} entry is line {at + 1}, at {in_utc(visits[at].time)}.")
     }
   }
 
@@ -731,22 +723,21 @@ test "a film is made whole at its limit, and one frame over it changes nothing o
 
   if length < 2 { return }
 
-  var command = "plan log --scale 8 --fade {fade}"
-  if from is some(time) { command.add(" --from {stamp(time)}") }
-  if to is some(time) { command.add(" --to {stamp(time)}") }
+  log = visits.map(line_of).join("\n")
+  window = window_options(from.map(time => time), to.map(time => time))
+  options = "--scale 8 --fade {fade}{window}"
   with_tool(() => {
-    write_file("log", visits.map(line_of).join("\n"))
-    made = run_command("{command} -o film")
+    made = run_bays(log, "{options} -o film")
     frames = frames_in("film")
     expect frames.size == length
-    expect run_command("{command} -o exact --max-frames {length}") == made
+    expect run_bays(log, "{options} -o exact --max-frames {length}") == made
     expect frames_in("exact") == frames
 
     write_file("film/frame_000000.ppm", "an earlier film")
     earlier = frames_in("film")
     refused = too_long("{length}", "{length - 1}", expected_ends(visits, from, to))
     for target in ["new/film", "film", "film --replace"] {
-      expect run_command("{command} -o {target} --max-frames {length - 1}")
+      expect run_bays(log, "{options} -o {target} --max-frames {length - 1}")
         == CommandResult { ..refused, stderr: made.stderr + refused.stderr }
     }
 
@@ -760,10 +751,9 @@ const example_log: [u8] = embed "../example/jam.log"
 test "the example's crossing is held, with seven carts waiting, at the height of its jam"
     with scenarios {
   with_tool(() => {
-    write_file("plan", example_floor)
-    write_file("log", example_log)
-    expect render("log -o film --from 2027-01-07T08:15:07Z --to 2027-01-07T08:15:07Z")
-      == CommandResult { stdout: "1 frame of 512x336 pixels, 516.1 kB each\n" }
+    window = "--from 2027-01-07T08:15:07Z --to 2027-01-07T08:15:07Z"
+    expect run_on(example_floor, example_log, "-o film --scale 8 --fade 3 {window}")
+      == printed(["1 frame of 512x336 pixels, 516.1 kB each"])
     crossing = Rect.at(29 * 8, 40 + 13 * 8, 6 * 8, 6 * 8)
     look = Look { glow: 182, queue: 7, is_held: true }
     expect_to_show(Image.of(frames_in("film")[0]), crossing, "CROSS", look)
@@ -772,9 +762,7 @@ test "the example's crossing is held, with seven carts waiting, at the height of
 
 test "the example has one jam, behind the cart that stalled" with scenarios {
   with_tool(() => {
-    write_file("plan", example_floor)
-    write_file("log", example_log)
-    expect run_command("plan log --list-jams 5") == printed([
+    expect run_on(example_floor, example_log, "--list-jams 5") == printed([
       "1. CROSS 2027-01-07T08:15:03.548Z to 2027-01-07T08:15:13.491Z, peak 7, waited 40.186 s, "
         + "blocked 4.531 s by cart-1 (line 26)",
       "listed 1 of 1",
@@ -784,10 +772,10 @@ test "the example has one jam, behind the cart that stalled" with scenarios {
 
 test "a zone's number can't be taken for its queue" with scenarios {
   with_tool(() => {
-    write_file("plan", "floor 8 4\nzone 7 0 0 1 1\nzone 8 2 0 1 1\nzone 30 4 0 4 4\n")
+    plan = "floor 8 4\nzone 7 0 0 1 1\nzone 8 2 0 1 1\nzone 30 4 0 4 4\n"
     zones = List.filled(12, 7) + List.filled(7, 8) + List.filled(2, 30)
-    write_file("log", List.filled_by(21, at => "0 reserve {zones[at]} c{at + 1}\n").join(""))
-    expect run_command("plan log --out numbers --scale 16 --to 0")
+    log = List.filled_by(21, at => "0 reserve {zones[at]} c{at + 1}\n").join("")
+    expect run_on(plan, log, "--out numbers --scale 16 --to 0")
       == printed(["1 frame of 480x144 pixels, 207.4 kB each"])
 
     image = Image.of(frames_in("numbers")[0])
@@ -798,20 +786,13 @@ test "a zone's number can't be taken for its queue" with scenarios {
 
 test "lists and reports keep a numbered zone's plain name" with scenarios {
   with_tool(() => {
-    write_file("plan", "floor 1 1\nzone 7 0 0 1 1\n")
-    write_file("log", "0 reserve 7\n0 release 7\n")
-    result = run_command("plan log --list-jams 1 --depth 1")
+    plan = "floor 1 1\nzone 7 0 0 1 1\n"
+    result = run_on(plan, "0 reserve 7\n0 release 7\n", "--list-jams 1 --depth 1")
     expect result.stdout.starts_with("1. 7 1970") and result.stderr.ends_with(": 0 release 7\n")
   })
 }
 
 fn printed(lines: [Text]) -> CommandResult { CommandResult { stdout: lines.join("\n") + "\n" } }
-
-fn list_bays(log: Str, options: Str) -> CommandResult {
-  write_file("plan", two_bays)
-  write_file("log", log)
-  run_command("plan log --list-jams {options}")
-}
 
 const two_jams = """
   0 reserve A c1
@@ -848,16 +829,18 @@ const a_jam: Text = "2. A 1970-01-01T00:00:01.000Z to 1970-01-01T00:00:06.100Z, 
 
 test "the worst jams are listed first, and keep their numbers in a window" with scenarios {
   with_tool(() => {
-    expect list_bays(two_jams, "10") == printed([pack_jam, a_jam, "listed 2 of 2"])
-    expect list_bays(two_jams, "1") == printed([pack_jam, "listed 1 of 2"])
-    expect list_bays(two_jams, "1 --depth 1 --to 1000") == printed([a_jam, "listed 1 of 2"])
-    expect list_bays(two_jams, "9 --from 6100 --to 6100") == printed([a_jam, "listed 1 of 1"])
+    expect run_bays(two_jams, "--list-jams 10") == printed([pack_jam, a_jam, "listed 2 of 2"])
+    expect run_bays(two_jams, "--list-jams 1") == printed([pack_jam, "listed 1 of 2"])
+    expect run_bays(two_jams, "--list-jams 1 --depth 1 --to 1000")
+      == printed([a_jam, "listed 1 of 2"])
+    expect run_bays(two_jams, "--list-jams 9 --from 6100 --to 6100")
+      == printed([a_jam, "listed 1 of 1"])
   })
 }
 
 test "two waiting carts aren't a jam by default, and an empty log has none" with scenarios {
   log = each("0 reserve A\n0 reserve A\n9000 hold A", "")
-  with_tool(() => expect list_bays(log, "10") == printed(["listed 0 of 0"]))
+  with_tool(() => expect run_bays(log, "--list-jams 10") == printed(["listed 0 of 0"]))
 }
 
 test "open jams are listed, after the faulty lines" with scenarios {
@@ -880,7 +863,7 @@ test "open jams are listed, after the faulty lines" with scenarios {
   with_tool(() => {
     reported = film_bays(log).stderr
     expect reported.contains(run_together)
-    expect list_bays(log, "10 --depth 1 --from 20000")
+    expect run_bays(log, "--list-jams 10 --depth 1 --from 20000")
       == CommandResult { ..listed, exit_code: 1, stderr: reported }
   })
 }
@@ -897,7 +880,7 @@ test "jams that tie are listed in the plan's order" with scenarios {
     """
   both = "1970-01-01T00:00:00.000Z to 1970-01-01T00:00:01.500Z, peak 1, waited 1.500 s"
   with_tool(() => {
-    expect list_bays(log, "10 --depth 1") == printed([
+    expect run_bays(log, "--list-jams 10 --depth 1") == printed([
       "1. A {both}, no holder",
       "2. PACK {both}, blocked 0.500 s by c1 (line 3)",
       "listed 2 of 2",
@@ -907,8 +890,8 @@ test "jams that tie are listed in the plan's order" with scenarios {
 
 test "a listing ignores a film's options, and an ordinary film ignores the depth" with scenarios {
   with_tool(() => {
-    expect list_bays(two_jams, "10 --max-frames 1 --scale 16000 --fps 0.001 --fade 0")
-      == list_bays(two_jams, "10")
+    expect run_bays(two_jams, "--list-jams 10 --max-frames 1 --scale 16000 --fps 0.001 --fade 0")
+      == run_bays(two_jams, "--list-jams 10")
     expect film_bays(cart_visit, "--depth 1")
       == printed(["16 frames of 480x112 pixels, 161.3 kB each"])
   })
@@ -917,11 +900,12 @@ test "a listing ignores a film's options, and an ordinary film ignores the depth
 test "a listing is refused with a film's folder or jam, or a backward window" with scenarios {
   with_tool(() => {
     for option in ["--out film", "--replace", "--jam 1"] {
-      expect list_bays(two_jams, "1 {option}")
+      expect run_bays(two_jams, "--list-jams 1 {option}")
         == refusal("--list-jams can't be used with --out, --replace or --jam (see --help)")
     }
 
-    expect list_bays(two_jams, "1 --from 1001 --to 1000") == refusal("--to is before --from")
+    expect run_bays(two_jams, "--list-jams 1 --from 1001 --to 1000")
+      == refusal("--to is before --from")
     expect run_command(each("plan log", "plan log --jam 1"))
       == refusal("--out is needed (see --help)")
     expect not is_there("film")
@@ -930,15 +914,13 @@ test "a listing is refused with a film's folder or jam, or a backward window" wi
 
 test "each number about jams is a whole number of at least 1" with scenarios {
   with_tool(() => {
-    write_file("plan", two_bays)
-    write_file("log", two_jams)
     for option in ["--list-jams", "--list-jams 1 --depth", "-o film --to 7000 --scale 8 --jam"] {
       for number in ["0", "-1", "1.5", "1e3", "1,000", "many", ""] {
-        result = run_command("plan log {option}={number}")
+        result = run_bays(two_jams, "{option}={number}")
         expect result.exit_code == 2 and result.stdout == "" and not is_there("film")
       }
 
-      expect run_command("plan log {option}=1").exit_code == 0
+      expect run_bays(two_jams, "{option}=1").exit_code == 0
     }
   })
 }
@@ -983,8 +965,7 @@ test "a jam's film that's refused prints nothing, and leaves the disk as it was"
 
     write_file("film/frame_000000.ppm", "an earlier film")
     expect film_bays(two_jams, "{options} --replace") == refused
-    expect film_bays(two_jams, "--jam 1")
-      == refusal("the folder already has frames: choose another, or add --replace")
+    expect film_bays(two_jams, "--jam 1") == refusal(has_frames)
     expect frames_in("film") == [concat(["an earlier film"])]
   })
 }
@@ -998,9 +979,8 @@ test "an open jam that's too long to film is refused with its line, and no entry
 }
 
 // Each line has a cart of its own, so that a list shows which one it took a name from.
-fn write_shift(visits: [Visit]) {
-  write_file("bays", "floor 8 4\nzone A 0 0 4 4\nzone B 4 0 4 4")
-  write_file("shift", List.filled_by(visits.size, at => "{line_of(visits[at])} c{at}\n").join(""))
+fn log_with_carts(visits: [Visit]) -> Text {
+  List.filled_by(visits.size, at => "{line_of(visits[at])} c{at}\n").join("")
 }
 
 fn window_options(from: Int?, to: Int?) -> Text {
@@ -1019,7 +999,7 @@ fn expected_line(number: Int, jam: Pileup) -> Text {
     "blocked {(F64(stall.blocked) / 1000).to_fixed(3)} s by c{stall.at} (line {stall.at + 1})"
   })
 
-  "{number}. {if jam.is_in_b { "B" } else { "A" }} {start} to {end}, peak {jam.peak}, "
+  "{number}. {bay_name(jam.is_in_b)} {start} to {end}, peak {jam.peak}, "
     + "waited {(F64(jam.waited) / 1000).to_fixed(3)} s, {cause else "no holder"}"
 }
 
@@ -1041,9 +1021,9 @@ test "the list matches the model" (
   }
 
   with_tool(() => {
-    write_shift(visits)
+    log = log_with_carts(visits)
     window = window_options(from.map(time => time), to.map(time => time))
-    result = run_command("bays shift --list-jams {most} --depth {depth}{window}")
+    result = run_bays(log, "--list-jams {most} --depth {depth}{window}")
     if (to else 400) < (from else 0) {
       expect result == refusal("--to is before --from")
     } else {
@@ -1059,10 +1039,9 @@ test "making a comment of each line that isn't drawn changes no jam" (bursts: Li
     with scenarios {
   visits = coarsened(visits_of(bursts), 50)
   with_tool(() => {
-    write_shift(visits + [Visit { is_in_b: true, action: :release, time: 400 }])
-    written = read_file("shift") else panic("it was just written")
-    write_file("shift", written + "{stamp(900)} reserve C\n{stamp(900)} rese")
-    faulty = run_command("bays shift --list-jams 999 --depth 1")
+    written = log_with_carts(visits + [Visit { is_in_b: true, action: :release, time: 400 }])
+    unreadable = "{stamp(900)} reserve C\n{stamp(900)} rese"
+    faulty = run_bays(written + unreadable, "--list-jams 999 --depth 1")
 
     var struck = ""
     for at, line in written.lines() {
@@ -1070,14 +1049,13 @@ test "making a comment of each line that isn't drawn changes no jam" (bursts: Li
       struck.add(if report?.contains("(not drawn)") else false { "#\n" } else { "{line}\n" })
     }
 
-    write_file("shift", struck)
-    sound = run_command("bays shift --list-jams 999 --depth 1")
+    sound = run_bays(struck, "--list-jams 999 --depth 1")
     expect sound.stdout == faulty.stdout and not sound.stderr.contains("(not drawn)")
   })
 }
 
 fn shown_queue(frame: [u8], is_in_b: Bool) -> Int {
-  labels = Image.of(frame).text(Rect.at(if is_in_b { 240 } else { 208 }, 40, 32, 32), palette.ink)
+  labels = Image.of(frame).text(if is_in_b { right_bay } else { left_bay }, palette.ink)
   digits = labels.bytes.filter(byte => byte.is_digit())
   if digits.is_empty() { 0 } else { digits.to_int() else panic("a count is a number") }
 }
@@ -1094,10 +1072,10 @@ test "a jam's frames show carts waiting until it clears, and reach its peak" (
   number = choice % expected.size + 1
   jam = expected[number - 1]
   with_tool(() => {
-    write_shift(visits)
-    listed = run_command("bays shift --list-jams 99 --depth 1").stdout
+    log = log_with_carts(visits)
+    listed = run_bays(log, "--list-jams 99 --depth 1").stdout
     line = listed.lines()[number - 1]
-    film = run_command("bays shift --jam {number} --depth 1 -o film --scale 8 --fps 1000 --fade 0")
+    film = film_bays(log, "--jam {number} --depth 1 --fps 1000 --fade 0")
     expect line == expected_line(number, jam) and film.stdout.lines()[0] == line
 
     var queues = frames_in("film").map(frame => shown_queue(frame, jam.is_in_b))
@@ -1122,17 +1100,17 @@ test "a jam's film is the start of the ordinary film that begins with it" (
   number = choice % expected.size + 1
   jam = expected[number - 1]
   start = from else jam.start
-  command = "bays shift --depth 1 --scale 8 --fps {fps} --fade {fade}"
+  options = "--depth 1 --scale 8 --fps {fps} --fade {fade}"
   with_tool(() => {
-    write_shift(visits)
-    usual = run_command("{command} -o usual{window_options(start, to.map(time => time))}")
+    log = log_with_carts(visits)
+    usual = run_bays(log, "{options} -o usual{window_options(start, to.map(time => time))}")
     var frames = frames_in("usual")
     if to is none and jam.end is some(end) {
       frames.truncate(max(((end - start) * fps).ceil_div(1000) + fade + 1, 0))
     }
 
     window = window_options(from.map(time => time), to.map(time => time))
-    result = run_command("{command} -o film --jam {number}{window}")
+    result = run_bays(log, "{options} -o film --jam {number}{window}")
     expect frames_in("film") == frames
     expect result.exit_code == if frames.is_empty() { 2 } else { usual.exit_code }
   })
@@ -1163,9 +1141,9 @@ test "a jam's film has its band until it clears, and the key in every frame" wit
 test "every jam is marked, even one that began before the window" with scenarios {
   jam = each("", "--jam 1")
   with_tool(() => {
-    heading = if jam == "" { "" } else { "{pack_jam}\n" }
+    heading: List<Text> = if jam == "" { [] } else { [pack_jam] }
     expect film_bays(two_jams, "--mark-jams --from 4000 --to 8000 {jam}")
-      == CommandResult { stdout: "{heading}41 frames of 480x112 pixels, 161.3 kB each\n" }
+      == printed(heading + ["41 frames of 480x112 pixels, 161.3 kB each"])
     expect banded(left_bay) == span(0, 20) and banded(right_bay) == span(30, 40)
   })
 }
@@ -1185,14 +1163,11 @@ test "the depth decides which queues are marked" with scenarios {
 
 test "an open jam in a one-cell zone is marked to the film's end" with scenarios {
   with_tool(() => {
-    write_file("plan", "floor 2 1\nzone A 0 0 1 1\nzone B 1 0 1 1\n")
-    write_file(
-      "log",
-      "0 reserve A c1\n0 reserve A c2\n0 reserve A c3\n0 reserve B c4\n0 reserve B c5\n500 release A c1\n",
-    )
-    expect run_command("plan log --mark-jams --out film --scale 8") == CommandResult {
+    plan = "floor 2 1\nzone A 0 0 1 1\nzone B 1 0 1 1\n"
+    log = "0 reserve A c1\n0 reserve A c2\n0 reserve A c3\n0 reserve B c4\n0 reserve B c5\n500 release A c1\n"
+    expect run_on(plan, log, "--mark-jams --out film --scale 8") == CommandResult {
+      ..printed(["11 frames of 480x88 pixels, 126.7 kB each"]),
       exit_code: 1,
-      stdout: "11 frames of 480x88 pixels, 126.7 kB each\n",
       stderr: "log: line 6: release of a zone that nobody holds (not drawn): 500 release A c1\n",
     }
 
@@ -1205,15 +1180,15 @@ test "a band never gives away that a queue is going to reach the depth" with sce
     expect film_bays(two_jams, "--mark-jams --jam 2").exit_code == 0
     expect banded(left_bay) == span(20, 50)  // The third cart comes 2 s into the jam.
 
-    write_file("log", two_jams.lines()[..4].join("\n"))
-    expect run_command("plan log -o cut --scale 8 --mark-jams --from 1000 --to 2999").exit_code == 0
+    start = two_jams.lines()[..4].join("\n")
+    expect run_bays(start, "-o cut --scale 8 --mark-jams --from 1000 --to 2999").exit_code == 0
     expect frames_in("cut") == frames_in("film")[..20]
   })
 }
 
 test "a listing can't be marked" with scenarios {
   with_tool(() => {
-    expect list_bays(two_jams, "10 --mark-jams")
+    expect run_bays(two_jams, "--list-jams 10 --mark-jams")
       == refusal("--list-jams can't be used with --mark-jams (see --help)")
   })
 }
@@ -1248,10 +1223,10 @@ test "the saved bands match the model, and marking changes nothing else" (
     mark_depth: depth,
   })
 
-  command = "bays shift --scale 8 --fps {fps} --fade 2 --depth {depth}{window_options(from, 500)}"
+  options = "--scale 8 --fps {fps} --fade 2 --depth {depth}{window_options(from, 500)}"
   with_tool(() => {
-    write_shift(visits)
-    expect run_command("{command} -o marked --mark-jams") == run_command("{command} -o plain")
+    log = log_with_carts(visits)
+    expect run_bays(log, "{options} -o marked --mark-jams") == run_bays(log, "{options} -o plain")
     (marked, plain) = (frames_in("marked"), frames_in("plain"))
     expect marked.size == scenes.size and plain.size == scenes.size
 
@@ -1262,7 +1237,7 @@ test "the saved bands match the model, and marking changes nothing else" (
       expect not changing.any(area => before.has(magenta, area))
       for at, bay in [left_bay, right_bay] {
         expect after.has(magenta, bay) == scene.zones[at].is_marked
-        expect_to_show(after, bay, ["A", "B"][at], scene.zones[at])
+        expect_to_show(after, bay, ["A", "PACK"][at], scene.zones[at])
         for y in bay.top..bay.bottom {
           for x in bay.left..bay.right {
             expect after.color_at(x, y) == before.color_at(x, y) or after.color_at(x, y) == magenta

@@ -5,6 +5,8 @@ import ./plan { Plan }
 // The zones touch, so that one's glow would show if it spilled into the other.
 pub const two_zones_text = "floor 12 6\nrack 0 0 12 1\nzone A 1 2 4 3\nzone B 5 2 4 3\n"
 
+pub const one_visit = "1000 reserve A\n1100 hold A\n1250 release A\n"
+
 pub fn two_zones() -> Plan {
   plan.parse(lines_of(two_zones_text)) catch _ { panic("the sample plan is valid") }
 }
