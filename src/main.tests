@@ -1,19 +1,27 @@
 // These tests run the real main on a simulated machine.
 import file_details
+import sim
 import server/scenarios {
   CommandResult, check_concurrent, main_host, read_file, read_file_bytes, run_command,
   set_disk_fault, start_command, write_file,
 }
-import sim
 import ./canvas { Rect }
 import ./film { Look }
-import ./model { Burst, Pileup, Soon, Visit, coarsened, visits_of }
+import ./model { Burst, Soon, Visit, coarsened, visits_of }
 import ./palette
 import ./samples { one_visit, two_zones_text }
 import ./viewer { Image }
 import ./zone { Action, Fault }
+import ./end_to_end/bays {
+  a_jam, cart_visit, film_bays, left_bay, pack_jam, right_bay, run_bays, two_jams,
+}
+import ./end_to_end/shifts {
+  Bursts, Few, FewPerSecond, ShortFade, expected_line, in_utc, line_of, log_with_carts, stamp,
+  window_options,
+}
 
-fn with_tool(scene: fn()) {
+// The machine starts with two files, `plan` and `log`.
+pub fn with_tool(scene: fn()) {
   scenarios.run(
     main,
     autostart: false,
@@ -22,21 +30,58 @@ fn with_tool(scene: fn()) {
   )
 }
 
-fn run_on(plan: [u8], log: [u8], options: Str) -> CommandResult {
+// Replaces both files first.
+pub fn run_on(plan: [u8], log: [u8], options: Str) -> CommandResult {
   write_file("plan", plan)
   write_file("log", log)
   run_command("plan log {options}")
 }
 
-fn render(arguments: Str) -> CommandResult { run_command("plan {arguments} --scale 8 --fade 3") }
+// Makes a small, short film of `plan`. The arguments begin with the log.
+pub fn render(arguments: Str) -> CommandResult {
+  run_command("plan {arguments} --scale 8 --fade 3")
+}
 
-fn frames_in(folder: Str) -> List<List<u8>> {
+pub fn printed(lines: [Text]) -> CommandResult { CommandResult { stdout: lines.join("\n") + "\n" } }
+
+pub fn refusal(message: Str) -> CommandResult {
+  CommandResult { exit_code: 2, stderr: "zone-film: {message}\n" }
+}
+
+pub const has_frames = "the folder already has frames: choose another, or add --replace"
+
+pub fn too_long(frames: Str, limit: Str, ends: Str = "") -> CommandResult {
+  advice = "Narrow it with --from and --to, or raise --max-frames."
+  refusal("the film would have {frames} frames, and the limit is {limit}.{ends} {advice}")
+}
+
+pub fn frames_in(folder: Str) -> List<List<u8>> {
   var frames = List<List<u8>>()
   while read_file_bytes("{folder}/frame_{frames.size.zero_pad(6)}.ppm") is some(frame) {
     frames.push(frame)
   }
 
   frames
+}
+
+pub fn is_there(path: Path) -> Bool {
+  main_host().run_function(() => io.exists(path) catch e { panic("{e}") })
+}
+
+pub fn expect_to_show(image: Image, zone: Rect, name: Str, look: Look) {
+  expect image.color_at(zone.left + zone.width() / 2, zone.top + zone.height() / 2)
+    == palette.glow(look.glow)
+  expect image.color_at(zone.left, zone.top)
+    == if look.is_held {
+      palette.held
+    } else if look.queue > 0 {
+      palette.reserved
+    } else {
+      palette.free
+    }
+
+  labels = image.text(zone, palette.ink).bytes.filter(byte => byte.is_letter() or byte.is_digit())
+  expect labels == (if look.queue > 0 { "{name}{look.queue}" } else { "{name}" }).bytes
 }
 
 // The floor is centered in 480 pixels, below a bar of 40.
@@ -183,12 +228,6 @@ test "a second hold is reported, and drawn" with scenarios {
   })
 }
 
-const has_frames = "the folder already has frames: choose another, or add --replace"
-
-fn refusal(message: Str) -> CommandResult {
-  CommandResult { exit_code: 2, stderr: "zone-film: {message}\n" }
-}
-
 test "input that can't be used writes nothing" with scenarios {
   with_tool(() => {
     write_file("empty", "")
@@ -206,26 +245,12 @@ test "input that can't be used writes nothing" with scenarios {
   })
 }
 
-const two_bays = "floor 8 4\nzone A 0 0 4 4\nzone PACK 4 0 4 4\n"
-const cart_visit = "1000 reserve A cart-1\n1100 hold A cart-1\n1500 release A cart-1\n"
-
 const reset_clock = """
   2027-01-07T08:00:00Z reserve A c1
   2027-01-07T08:00:01Z hold A c1
   0 reserve PACK c2
   2027-01-07T08:00:02Z release A c1
   """
-
-fn run_bays(log: Str, options: Str) -> CommandResult { run_on(two_bays, log, options) }
-
-fn film_bays(log: Str, options: Str = "") -> CommandResult {
-  run_bays(log, "--out film --scale 8 {options}")
-}
-
-fn too_long(frames: Str, limit: Str, ends: Str = "") -> CommandResult {
-  advice = "Narrow it with --from and --to, or raise --max-frames."
-  refusal("the film would have {frames} frames, and the limit is {limit}.{ends} {advice}")
-}
 
 test "a stray stamp or a wide window is refused, and doesn't fill the disk" with scenarios {
   with_tool(() => {
@@ -579,46 +604,10 @@ test "whenever a run's folder is taken away, it leaves the next one of that name
   })
 }
 
-const this_morning = 1_799_309_700_000  // 2027-01-07T08:15:00Z
-
-// Both ways of writing a time are mixed in one log.
-fn stamp(time: Int) -> Text {
-  if time % 2 == 0 {
-    "{this_morning + time}"
-  } else {
-    "2027-01-07T09:15:00.{time.zero_pad(3)}+01:00"
-  }
-}
-
-// The model's zone B is the right bay.
-fn bay_name(is_in_b: Bool) -> Str {
-  if is_in_b { "PACK" } else { "A" }
-}
-
-fn line_of(visit: Visit) -> Text {
-  "{stamp(visit.time)} {visit.action.name} {bay_name(visit.is_in_b)}"
-}
-
 table wording(fault: Fault) -> Str {
   :nobody_holds => "release of a zone that nobody holds (not drawn)"
   :empty_queue  => "hold would take the zone's queue below zero (not drawn)"
   :already_held => "hold of a zone that is already held (drawn)"
-}
-
-fn expect_to_show(image: Image, zone: Rect, name: Str, look: Look) {
-  expect image.color_at(zone.left + zone.width() / 2, zone.top + zone.height() / 2)
-    == palette.glow(look.glow)
-  expect image.color_at(zone.left, zone.top)
-    == if look.is_held {
-      palette.held
-    } else if look.queue > 0 {
-      palette.reserved
-    } else {
-      palette.free
-    }
-
-  labels = image.text(zone, palette.ink).bytes.filter(byte => byte.is_letter() or byte.is_digit())
-  expect labels == (if look.queue > 0 { "{name}{look.queue}" } else { "{name}" }).bytes
 }
 
 // Compares all that a reviewer gets from the real command with the model.
@@ -671,10 +660,6 @@ test "the saved frames show a jam build and clear" with scenarios {
   with_tool(() => expect_the_models_film(visits_of(jam), 10, 3, none, none))
 }
 
-type Bursts = List<Burst> where it.size <= 12
-type FewPerSecond = Int where 3 <= it <= 12
-type ShortFade = Int where 0 <= it <= 3
-
 test "the saved frames and the reports match the model" (
   bursts: Bursts,
   fps: FewPerSecond,
@@ -700,10 +685,6 @@ fn expected_ends(visits: [Visit], from: Soon?, to: Soon?) -> Text {
   }
 
   ends
-}
-
-fn is_there(path: Path) -> Bool {
-  main_host().run_function(() => io.exists(path) catch e { panic("{e}") })
 }
 
 test "a film is made whole at its limit, and one frame over it changes nothing on the disk" (
@@ -791,41 +772,6 @@ test "lists and reports keep a numbered zone's plain name" with scenarios {
     expect result.stdout.starts_with("1. 7 1970") and result.stderr.ends_with(": 0 release 7\n")
   })
 }
-
-fn printed(lines: [Text]) -> CommandResult { CommandResult { stdout: lines.join("\n") + "\n" } }
-
-const two_jams = """
-  0 reserve A c1
-  100 hold A c1
-  1000 reserve A c2
-  2000 reserve A c3
-  3000 reserve A c4
-  5000 release A c1
-  5100 hold A c2
-  5500 release A c2
-  5600 hold A c3
-  6000 release A c3
-  6100 hold A c4
-  6500 release A c4
-  7000 reserve PACK c1
-  7000 reserve PACK c2
-  7000 reserve PACK c3
-  7000 reserve PACK c4
-  7000 hold PACK c1
-  9000 release PACK c1
-  9000 hold PACK c2
-  14000 release PACK c2
-  14000 hold PACK c3
-  14500 release PACK c3
-  14500 hold PACK c4
-  15000 release PACK c4
-  """
-
-const pack_jam: Text = "1. PACK 1970-01-01T00:00:07.000Z to 1970-01-01T00:00:14.500Z, "
-  + "peak 3, waited 16.500 s, blocked 5.000 s by c2 (line 19)"
-
-const a_jam: Text = "2. A 1970-01-01T00:00:01.000Z to 1970-01-01T00:00:06.100Z, "
-  + "peak 3, waited 10.800 s, blocked 4.000 s by c1 (line 2)"
 
 test "the worst jams are listed first, and keep their numbers in a window" with scenarios {
   with_tool(() => {
@@ -978,33 +924,6 @@ test "an open jam that's too long to film is refused with its line, and no entry
   })
 }
 
-// Each line has a cart of its own, so that a list shows which one it took a name from.
-fn log_with_carts(visits: [Visit]) -> Text {
-  List.filled_by(visits.size, at => "{line_of(visits[at])} c{at}\n").join("")
-}
-
-fn window_options(from: Int?, to: Int?) -> Text {
-  var options = ""
-  if from is some(time) { options.add(" --from {stamp(time)}") }
-  if to is some(time) { options.add(" --to {stamp(time)}") }
-  options
-}
-
-fn in_utc(time: Int) -> Text { "2027-01-07T08:15:00.{time.zero_pad(3)}Z" }
-
-fn expected_line(number: Int, jam: Pileup) -> Text {
-  start = in_utc(jam.start)
-  end = jam.end.map(in_utc) else "open"
-  cause = jam.stall.map(stall => {
-    "blocked {(F64(stall.blocked) / 1000).to_fixed(3)} s by c{stall.at} (line {stall.at + 1})"
-  })
-
-  "{number}. {bay_name(jam.is_in_b)} {start} to {end}, peak {jam.peak}, "
-    + "waited {(F64(jam.waited) / 1000).to_fixed(3)} s, {cause else "no holder"}"
-}
-
-type Few = Int where 1 <= it <= 3
-
 test "the list matches the model" (
   bursts: List<Burst>,
   most: Few,
@@ -1117,8 +1036,6 @@ test "a jam's film is the start of the ordinary film that begins with it" (
 }
 
 const magenta = canvas.hex(0xff00ff)
-const left_bay = Rect.at(208, 40, 32, 32)
-const right_bay = Rect.at(240, 40, 32, 32)
 const key_corner = Rect.at(400, 0, 80, 40)
 
 // The numbers of the film's frames that have magenta in this area.
