@@ -11,7 +11,6 @@ import ./model { Burst, Soon, Visit, coarsened, visits_of }
 import ./palette
 import ./samples { one_visit, two_zones_text }
 import ./viewer { Image }
-import ./zone { Action }
 import ./end_to_end/bays {
   a_jam, cart_visit, film_bays, left_bay, pack_jam, right_bay, run_bays, two_jams,
 }
@@ -47,6 +46,9 @@ pub fn printed(lines: [Text]) -> CommandResult { CommandResult { stdout: lines.j
 pub fn refusal(message: Str) -> CommandResult {
   CommandResult { exit_code: 2, stderr: "zone-film: {message}\n" }
 }
+
+pub const run_together =
+  "entries seem run together (only the first is read, and the rest is not drawn)"
 
 pub const has_frames = "the folder already has frames: choose another, or add --replace"
 
@@ -91,109 +93,6 @@ test "a long film's frames each keep a name of their own" {
 
 test "a window's time rounds up, as a stamp does" {
   expect time_option("--from", "1970-01-01T00:00:01.3991Z") == 1400
-}
-
-test "faulty lines are reported, and change no byte of the film" with scenarios {
-  with_tool(() => {
-    write_file("faulty", "9000 release B cart-2\n\n{one_visit}1300 hold A\n1400 rele")
-    result = render("faulty -o with")
-    expect result.exit_code == 1
-    expect result.stderr.lines() == [
-      "faulty: line 1: release of a zone that nobody holds (not drawn): 9000 release B cart-2",
-      "faulty: line 6: hold would take the zone's queue below zero (not drawn): 1300 hold A",
-      "faulty: line 7: expected TIME ACTION ZONE (not drawn): 1400 rele",
-    ]
-
-    expect render("log -o without").exit_code == 0
-    expect frames_in("with") == frames_in("without")
-  })
-}
-
-test "no bytes in a comment, or after a zone, change the film" (bytes: List<u8>) with scenarios {
-  remark = bytes.filter(byte => byte != '\n' and byte != '\r')
-  spaced = " {remark.words().map(word => word.utf8_lossy()).join(" ")} "
-  seems_run_together = ["reserve", "hold", "release"].any(action => {
-    spaced.contains(" {action} A ") or spaced.contains(" {action} B ")
-  })
-
-  with_tool(() => {
-    write_file("log", "0 reserve A\n")
-    expect render("log -o plain --to 0").exit_code == 0
-
-    write_file("plan", concat(["#", remark, "\n{two_zones_text} # ", remark]))
-    write_file("log", concat(["#", remark, "\n0 reserve A ", remark]))
-    expect render("log -o remarked --to 0").exit_code == if seems_run_together { 1 } else { 0 }
-    expect frames_in("remarked") == frames_in("plain")
-  })
-}
-
-test "a log whose lines end in a carriage return is read to its end" with scenarios {
-  with_tool(() => {
-    write_file("log", one_visit.replace("\n", "\r"))
-    expect render("log -o film") == printed(["7 frames of 480x128 pixels, 184.3 kB each"])
-  })
-}
-
-test "a byte-order mark at the start of a file is skipped" with scenarios {
-  with_tool(() => {
-    write_file("plan", concat([[0xef, 0xbb, 0xbf], two_zones_text]))
-    write_file("log", concat([[0xef, 0xbb, 0xbf], one_visit]))
-    expect render("log -o film") == printed(["7 frames of 480x128 pixels, 184.3 kB each"])
-  })
-}
-
-// The last is what CR LF becomes when it's converted again.
-table Ending | text: Str {
-  lf         | "\n"
-  cr_lf      | "\r\n"
-  cr         | "\r"
-  cr_cr_lf   | "\r\r\n"
-}
-
-fn with_endings(text: Str, endings: [Ending]) -> Text {
-  var ended = ""
-  for at, line in text.lines() { ended.add(line + endings[at].text) }
-  ended
-}
-
-test "any mix of line endings gives the same film and reports" (endings: [Ending; 5])
-    with scenarios {
-  log = "# Day shift\n1000 reserve A cart-1\n1000 release B\n1100 hold A\n1100 rele\n"
-  with_tool(() => {
-    write_file("log", log)
-    expected = render("log -o usual")
-    expect expected.stderr.lines().size == 2
-
-    write_file("plan", with_endings(two_zones_text, endings))
-    write_file("log", with_endings(log, endings))
-    expect render("log -o mixed") == expected
-    expect frames_in("mixed") == frames_in("usual")
-  })
-}
-
-test "a second hold is reported, and drawn" with scenarios {
-  with_tool(() => {
-    write_file("twice", "0 reserve A\n0 reserve A\n0 hold A\n0 hold A\n")
-    expect render("twice -o film").stderr
-      == "twice: line 4: hold of a zone that is already held (drawn): 0 hold A\n"
-  })
-}
-
-test "input that can't be used writes nothing" with scenarios {
-  with_tool(() => {
-    write_file("empty", "")
-    expect render("missing -o film") == refusal("\"missing\": no such file or folder")
-    expect render("empty -o film") == refusal("the log has no entry that can be drawn")
-    expect run_command("log plan -o film")
-      == refusal("log: line 1: a plan begins with `floor WIDTH HEIGHT`, each from 1 to 2000")
-    expect run_command("plan log -o film --scale 2000")
-      == refusal("at this --scale the floor is over 16000 pixels across")
-    for option in ["--fps 0", "--fps 1000.001", "--fade -1", "--scale 7"] {
-      expect run_command("plan log -o film {option}").exit_code == 2
-    }
-
-    expect frames_in("film") == []
-  })
 }
 
 const reset_clock = """
@@ -259,134 +158,6 @@ test "a window leaves a stray stamp out" with scenarios {
   with_tool(() => {
     expect film_bays(reset_clock, "--from 2027-01-07T08:00:00Z")
       == printed(["31 frames of 480x112 pixels, 161.3 kB each"])
-  })
-}
-
-const run_together = "entries seem run together (only the first is read, and the rest is not drawn)"
-
-test "an entry that's run into the line before it is reported, and isn't drawn" with scenarios {
-  with_tool(() => {
-    expect film_bays("1000 reserve A cart-1\n1100 hold A cart-11500 release A cart-1\n")
-      == CommandResult {
-        ..printed(["12 frames of 480x112 pixels, 161.3 kB each"]),
-        exit_code: 1,
-        stderr: "log: line 2: {run_together}: 1100 hold A cart-11500 release A cart-1\n",
-      }
-
-    joined = frames_in("film")
-    expect film_bays("1000 reserve A\n1100 hold A\n", "--replace").exit_code == 0
-    expect frames_in("film") == joined
-  })
-}
-
-test "a run-together line's first entry still gets its own report" with scenarios {
-  with_tool(() => {
-    line = "1600 release PACK c21700 reserve PACK c21800 hold PACK c2"
-    expect film_bays(cart_visit + line).stderr.lines() == [
-      "log: line 4: release of a zone that nobody holds (not drawn): {line}",
-      "log: line 4: {run_together}: {line}",
-    ]
-  })
-}
-
-test "a comment, or a remark that only mentions an action, isn't reported" with scenarios {
-  log = """
-    1000 reserve A cart-1 on hold
-    1100 hold A cart-1 will release soon A
-    # 1200 hold A cart-21300 release A cart-2
-    1500 release A cart-1
-    """
-  with_tool(() => {
-    expect film_bays(log) == printed(["16 frames of 480x112 pixels, 161.3 kB each"])
-  })
-}
-
-const alike_names = "floor 8 4\nzone Z1 0 0 4 4\nzone Z12 4 0 4 4\n"
-const both_held = "0 reserve Z1 c1\n0 hold Z1 c1\n0 reserve Z12 c2\n0 hold Z12 c2\n"
-
-const cut_short: Text = "the line may be cut short, since the log ends at a zone's name "
-  + "that begins a longer one (not drawn)"
-
-test "a log that's cut inside a zone's name doesn't free another zone" with scenarios {
-  with_tool(() => {
-    log = both_held + "500 release Z1"
-    expect run_on(alike_names, log, "--out film --scale 8") == CommandResult {
-      ..printed(["11 frames of 480x112 pixels, 161.3 kB each"]),
-      exit_code: 1,
-      stderr: "log: line 5: {cut_short}: 500 release Z1\n",
-    }
-  })
-}
-
-test "a last line is drawn if its zone's name has to be whole" with scenarios {
-  zone = each("Z1\n", "Z1\r", "Z1 ", "Z1\t", "Z1 Z1", "Z12")
-  with_tool(() => {
-    expect run_on(alike_names, both_held + "500 release {zone}", "--out film --scale 8")
-      == printed(["16 frames of 480x112 pixels, 161.3 kB each"])
-  })
-}
-
-test "a line that may be cut short is in no jam" with scenarios {
-  with_tool(() => {
-    log = both_held + "1000 reserve Z1 c3\n2000 reserve Z1 c4\n3000 release Z12 c2\n4000 reserve Z1"
-    listed = printed([
-      "1. Z1 1970-01-01T00:00:01.000Z to open, peak 2, waited 3.000 s, blocked 2.000 s by c1 (line 2)",
-      "listed 1 of 1",
-    ])
-
-    expect run_on(alike_names, log, "--list-jams 10 --depth 2") == CommandResult {
-      ..listed,
-      exit_code: 1,
-      stderr: "log: line 8: {cut_short}: 4000 reserve Z1\n",
-    }
-  })
-}
-
-test "a line that may be cut short gets no other report, and an unreadable one keeps its own"
-    with scenarios {
-  (line, report) = each(
-    ("500 release Z1", cut_short),
-    ("500 free Z1", "the action isn't reserve, hold or release (not drawn)"),
-    ("500 release Z", "the floor plan has no such zone (not drawn)"),
-  )
-
-  with_tool(() => {
-    expect run_on(alike_names, line, "--list-jams 1").stderr == "log: line 1: {report}: {line}\n"
-  })
-}
-
-test "wherever a log is cut, its last line is drawn as it was written, or else reported"
-    with scenarios {
-  names: List<Text> = ["Z12", "Z1", "Z123", "Z2", "Z2é", "AZ1", "z"]
-  (zone, action) = (each(names), each(Action.all))
-  rest = each("\n", "\r\n", " c1\n")
-  var floor = "floor 28 4\n", earlier = ""
-  for at, name in names {
-    floor.add("zone {name} {4 * at} 0 4 4\n")
-    earlier.add("0 reserve {name}\n0 reserve {name}\n")
-    if action == :release { earlier.add("0 hold {name}\n") }
-  }
-
-  entry = "5 {action.name} {zone}"
-  line = entry + rest
-  is_ambiguous = ["Z1", "Z12", "Z2"].has(zone)
-  with_tool(() => {
-    write_file("plan", floor)
-    write_file("without", earlier)
-    write_file("whole", earlier + line)
-    for log in ["without", "whole"] {
-      expect render("{log} -o {log}-film --from 5 --to 5").exit_code == 0
-    }
-
-    expect frames_in("whole-film") != frames_in("without-film")
-    for length in 1..line.size {
-      write_file("cut", concat([earlier, line.bytes[..length]]))
-      result = render("cut -o film --from 5 --to 5 --replace")
-      is_drawn = length > entry.size or length == entry.size and not is_ambiguous
-      expect frames_in("film") == frames_in(if is_drawn { "whole-film" } else { "without-film" })
-      reports = if is_drawn { 0 } else { 1 }
-      expect result.stderr.lines().size == reports and result.exit_code == reports
-    }
   })
 }
 
