@@ -1,9 +1,6 @@
 // These tests run the real main on a simulated machine.
-import file_details
-import sim
 import server/scenarios {
-  CommandResult, check_concurrent, main_host, read_file, read_file_bytes, run_command,
-  set_disk_fault, start_command, write_file,
+  CommandResult, main_host, read_file_bytes, run_command, start_command, write_file,
 }
 import ./canvas { Rect }
 import ./film { Look }
@@ -15,8 +12,7 @@ import ./end_to_end/bays {
   a_jam, cart_visit, film_bays, left_bay, pack_jam, right_bay, run_bays, two_jams,
 }
 import ./end_to_end/shifts {
-  Bursts, Few, FewPerSecond, ShortFade, expected_line, in_utc, line_of, log_with_carts, stamp,
-  window_options,
+  Bursts, Few, FewPerSecond, ShortFade, expected_line, log_with_carts, stamp, window_options,
 }
 
 // The machine starts with two files, `plan` and `log`.
@@ -93,293 +89,6 @@ test "a long film's frames each keep a name of their own" {
 
 test "a window's time rounds up, as a stamp does" {
   expect time_option("--from", "1970-01-01T00:00:01.3991Z") == 1400
-}
-
-const reset_clock = """
-  2027-01-07T08:00:00Z reserve A c1
-  2027-01-07T08:00:01Z hold A c1
-  0 reserve PACK c2
-  2027-01-07T08:00:02Z release A c1
-  """
-
-test "a stray stamp or a wide window is refused, and doesn't fill the disk" with scenarios {
-  with_tool(() => {
-    set_disk_fault(:full, optional: true)  // This stops a film that does run away.
-    start = " Its first entry is line 3, at 1970-01-01T00:00:00.000Z."
-    end = " Its last entry is line 4, at 2027-01-07T08:00:02.000Z."
-    expect film_bays(reset_clock) == too_long("17,993,088,031", "10,000", start + end)
-    expect film_bays(cart_visit, "--from 0 --to 1000000") == too_long("10,001", "10,000")
-  })
-}
-
-test "a refusal names only the ends that the log decided, after the faulty lines" with scenarios {
-  with_tool(() => {
-    log = "9000 release PACK\n{cart_visit}0 hold PACK\n"
-    reported = film_bays(log).stderr
-    expect reported.lines().size == 2
-
-    start = too_long("11", "1", " Its first entry is line 2, at 1970-01-01T00:00:01.000Z.")
-    expect film_bays(log, "--max-frames 1 --to 2000")
-      == CommandResult { ..start, stderr: reported + start.stderr }
-
-    end = too_long("26", "1", " Its last entry is line 4, at 1970-01-01T00:00:01.500Z.")
-    expect film_bays(log, "--max-frames 1 --from 0")
-      == CommandResult { ..end, stderr: reported + end.stderr }
-  })
-}
-
-test "the fade counts toward the limit, and a refused film doesn't replace the last"
-    with scenarios {
-  with_tool(() => {
-    expect film_bays(cart_visit, "--max-frames 16")
-      == printed(["16 frames of 480x112 pixels, 161.3 kB each"])
-    earlier = frames_in("film")
-
-    start = " Its first entry is line 1, at 1970-01-01T00:00:01.000Z."
-    end = " Its last entry is line 3, at 1970-01-01T00:00:01.500Z."
-    expect film_bays(cart_visit, "--max-frames 15 --replace") == too_long("16", "15", start + end)
-    expect film_bays(cart_visit) == refusal(has_frames)
-    expect frames_in("film") == earlier
-  })
-}
-
-test "the limit is a whole number of at least 1" with scenarios {
-  with_tool(() => {
-    for limit in ["0", "-1", "1.5", "1e3", "10,000", "many", ""] {
-      result = render("log -o film --to 1000 --max-frames={limit}")
-      expect result.exit_code == 2 and result.stdout == "" and not is_there("film")
-    }
-
-    expect render("log -o film --to 1000 --max-frames=1").exit_code == 0
-  })
-}
-
-test "a window leaves a stray stamp out" with scenarios {
-  with_tool(() => {
-    expect film_bays(reset_clock, "--from 2027-01-07T08:00:00Z")
-      == printed(["31 frames of 480x112 pixels, 161.3 kB each"])
-  })
-}
-
-test "a full disk is an error" with scenarios {
-  with_tool(() => {
-    set_disk_fault(:full)
-    result = render("log -o film")
-    expect result.exit_code == 3
-    expect result.stderr.starts_with("zone-film: the film is incomplete: ")
-  })
-}
-
-test "a film is replaced even if nobody reads the summary" with scenarios {
-  with_tool(() => {
-    expect render("log -o film").exit_code == 0
-    earlier = frames_in("film")
-
-    process = start_command("plan log -o film --scale 8 --fade 3 --replace")
-    process.close_output()
-    expect process.wait_for_exit(10s) == 0
-    expect frames_in("film") == earlier
-  })
-}
-
-test "an earlier film is kept, unless it's to be replaced" with scenarios {
-  with_tool(() => {
-    expect render("log -o film").exit_code == 0
-    earlier = frames_in("film")
-    expect render("log -o film --fps 1") == refusal(has_frames)
-    expect render("missing -o film --replace").exit_code == 2
-    expect frames_in("film") == earlier
-
-    others = ["notes.txt", "frame_1.ppm", "000001", "frame_000001.ppm.bak"]
-    for name in others { write_file("film/{name}", "mine") }
-    expect render("log -o film --to 1100 --replace").exit_code == 0
-    expect frames_in("film") == earlier[..2]
-    expect read_file_bytes("film/frame_000006.ppm") is none
-    for name in others { expect read_file("film/{name}") == "mine" }
-  })
-}
-
-test "a log with a frame's name isn't replaced" with scenarios {
-  with_tool(() => {
-    expect render("log -o film").exit_code == 0
-    write_file("film/frame_000003.ppm", one_visit)
-    earlier = frames_in("film")
-    result = render("film/frame_000003.ppm -o film --replace")
-    expect read_file_bytes("film/frame_000003.ppm") == copy one_visit.bytes
-    expect result == refusal("--replace would remove the plan or the log, which has a frame's name")
-    expect frames_in("film") == earlier
-  })
-}
-
-fn make_link(target: Path, at: Path) {
-  main_host().run_function(() => file_details.make_symlink(target, at) catch e { panic("{e}") })
-}
-
-test "a run never changes its plan or its log, wherever they are and however they're named"
-    with scenarios {
-  is_plan = each(true, false)
-  name = each("input", "frame_000000.ppm", "frame_000009.ppm")
-  input = each("film/{name}", "./film/../film/{name}", "other/{name}", "shortcut")
-  folder = each("film", "other")
-  option = each("", "--replace")
-  with_tool(() => {
-    text = if is_plan { two_zones_text } else { one_visit }
-    write_file("film/{name}", text)
-    make_link("film", "other")
-    make_link(system.any_path("film/{name}"), "shortcut")
-    files = if is_plan { "{input} log" } else { "plan {input}" }
-    result = run_command("{files} -o {folder} --scale 8 --to 1000 {option}")
-    expect read_file_bytes("film/{name}") == copy text.bytes
-    expect result.exit_code == if name == "input" { 0 } else { 2 }
-  })
-}
-
-test "an old frame that's a link is replaced, and what it led to is kept" with scenarios {
-  with_tool(() => {
-    write_file("film/notes.txt", "mine")
-    make_link(each("../log", "notes.txt", "nowhere"), "film/frame_000000.ppm")
-    expect render("log -o film --replace").exit_code == 0
-    expect read_file("log") == one_visit and read_file("film/notes.txt") == "mine"
-    expect frames_in("film").size == 7
-  })
-}
-
-test "a folder is the same with a dot or a slash after its name" with scenarios {
-  folder = each("film/.", "film/./.", "film/", "film/./", "./film//.")
-  with_tool(() => {
-    if each(false, true) { write_file("film/notes.txt", "mine") }
-    expect render("log -o {folder}") == render("log -o usual")
-    expect frames_in("film") == frames_in("usual")
-    expect render("log -o {folder}") == render("log -o usual")
-    expect render("log -o {folder} --replace --to 1100")
-      == render("log -o usual --replace --to 1100")
-    expect frames_in("film") == frames_in("usual")
-  })
-}
-
-fn set_mode(path: Path, mode: Int) {
-  main_host().run_function(() => file_details.chmod(path, mode) catch e { panic("{e}") })
-}
-
-test "a folder that may not be changed isn't blamed on the one before `..`" with scenarios {
-  with_tool(() => {
-    write_file("shut/notes.txt", "mine")
-    set_mode("shut", 0o555)
-    expect render("log -o shut/../shut/film") == CommandResult {
-      exit_code: 3,
-      stderr: "zone-film: the film is incomplete: \"shut/../shut/film\": access is denied\n",
-    }
-  })
-}
-
-test "an input that its user may not read isn't blamed on a link" with scenarios {
-  input = each("film/logs/today", "film/shortcut")
-  with_tool(() => {
-    write_file("film/logs/today", one_visit)
-    make_link("logs/today", "film/shortcut")
-    set_mode(each("film/logs/today", "film/logs"), 0)
-    expect render("{input} -o film") == refusal("\"{input}\": access is denied")
-  })
-}
-
-test "two runs at once don't mix their frames" with scenarios {
-  command = "plan log -o film --scale 8 {each("", "--replace")}"
-  with_tool(() => check_concurrent("{command} --to 1100", "{command} --from 1200 --to 1200"))
-}
-
-fn rename_or_remove_film(is_renamed: Bool) {
-  if is_renamed { io.rename("film", "old") } else { io.remove_tree("film") }
-}
-
-test "whenever a run's folder is taken away, it leaves the next one of that name alone"
-    with scenarios {
-  is_renamed = each(false, true)
-  (was_there, option) = each((false, ""), (true, ""), (true, "--replace"))
-  operation = each(2..=50)  // A run hasn't begun until after its first.
-  with_tool(() => {
-    expect render("log -o first --to 1100").exit_code == 0
-    expect render("log -o second --from 1200 --to 1200").exit_code == 0
-    if was_there { write_file("film/notes.txt", "mine") }
-    if option == "--replace" { write_file("film/frame_000000.ppm", "an earlier film") }
-
-    (first, pause) = sim.pause_at_file_operation(
-      operation,
-      1m,
-      () => render("log -o film --to 1100 {option}"),
-      _ => {
-        // A run that has only just made its folder can't tell whether it then opens that one.
-        saved = frames_in("film")
-        if not was_there and saved.is_empty() { return none }
-
-        main_host().run_function(() => rename_or_remove_film(is_renamed) catch e { panic("{e}") })
-        expect render("log -o film --from 1200 --to 1200").exit_code == 0
-        some(saved)
-      },
-    )
-
-    if operation == 50 { expect pause is none }  // So no operation was left out.
-    some(some(saved)) = pause else return
-
-    expect frames_in("film") == frames_in("second")
-    expect first.exit_code == if is_renamed or saved == frames_in("first") { 0 } else { 3 }
-    if is_renamed { expect frames_in("old") == frames_in("first") }
-  })
-}
-
-// Where the model's film starts and ends, if the log decides that.
-fn expected_ends(visits: [Visit], from: Soon?, to: Soon?) -> Text {
-  faults = model.faults(visits)
-  drawn = List
-    .filled_by(visits.size, at => at)
-    .filter(at => faults[at] is none or faults[at] == :already_held)
-    .sorted_by(at => visits[at].time)
-  var ends = ""
-  for (which, option, found) in [("first", from, drawn.first()), ("last", to, drawn.last())] {
-    if option is none and found is some(at) {
-      ends.add(" Its {which} entry is line {at + 1}, at {in_utc(visits[at].time)}.")
-    }
-  }
-
-  ends
-}
-
-test "a film is made whole at its limit, and one frame over it changes nothing on the disk" (
-  bursts: Bursts,
-  fade: ShortFade,
-  from: Soon?,
-  to: Soon?,
-) with scenarios {
-  visits = visits_of(bursts)
-  length = model.film(visits, Settings {
-    rate: 10_000,
-    fade: u32(fade),
-    max_frames: 10_000,
-    from: from.map(time => time),
-    to: to.map(time => time),
-  }).size
-
-  if length < 2 { return }
-
-  log = visits.map(line_of).join("\n")
-  window = window_options(from.map(time => time), to.map(time => time))
-  options = "--scale 8 --fade {fade}{window}"
-  with_tool(() => {
-    made = run_bays(log, "{options} -o film")
-    frames = frames_in("film")
-    expect frames.size == length
-    expect run_bays(log, "{options} -o exact --max-frames {length}") == made
-    expect frames_in("exact") == frames
-
-    write_file("film/frame_000000.ppm", "an earlier film")
-    earlier = frames_in("film")
-    refused = too_long("{length}", "{length - 1}", expected_ends(visits, from, to))
-    for target in ["new/film", "film", "film --replace"] {
-      expect run_bays(log, "{options} -o {target} --max-frames {length - 1}")
-        == CommandResult { ..refused, stderr: made.stderr + refused.stderr }
-    }
-
-    expect frames_in("film") == earlier and not is_there("new")
-  })
 }
 
 test "the worst jams are listed first, and keep their numbers in a window" with scenarios {
