@@ -7,8 +7,9 @@ import server/scenarios {
   CommandResult, check_concurrent, main_host, read_file, read_file_bytes, run_command,
   set_disk_fault, start_command, write_file,
 }
-import ../main { frames_in, has_frames, refusal, render, with_tool }
+import ../main { frames_in, has_frames, printed, refusal, render, with_tool }
 import ../samples { one_visit, two_zones_text }
+import ./bays { cart_visit, film_bays }
 
 fn make_link(target: Path, at: Path) {
   main_host().run_function(() => file_details.make_symlink(target, at) catch e { panic("{e}") })
@@ -32,6 +33,20 @@ test "an earlier film is kept, unless it's to be replaced" with scenarios {
     expect frames_in("film") == earlier[..2]
     expect read_file_bytes("film/frame_000006.ppm") is none
     for name in others { expect read_file("film/{name}") == "mine" }
+  })
+}
+
+test "after --replace, a folder has the new frames, its other files and nothing else"
+    with scenarios {
+  with_tool(() => {
+    write_file("film/frame_000099.ppm", "an earlier film\n")
+    write_file("film/notes.txt", "mine\n")
+    expect film_bays(cart_visit, "--replace")
+      == printed(["16 frames of 480x112 pixels, 161.3 kB each"])
+
+    names = main_host().run_function(() => io.list_names("film") catch e { panic("{e}") })
+    expect names == List.filled_by(16, frame => "frame_{frame.zero_pad(6)}.ppm") + ["notes.txt"]
+    expect read_file("film/notes.txt") == "mine\n"
   })
 }
 

@@ -66,6 +66,16 @@ test "jams that tie are listed in the plan's order" with scenarios {
   })
 }
 
+test "a jam that clears in a leap second ends at midnight" with scenarios {
+  log = "2016-12-31T23:59:59.0001Z reserve A c1\n2016-12-31T23:59:60.5Z hold A c1\n"
+  with_tool(() => {
+    expect run_bays(log, "--list-jams 5 --depth 1") == printed([
+      "1. A 2016-12-31T23:59:59.001Z to 2017-01-01T00:00:00.000Z, peak 1, waited 0.999 s, no holder",
+      "listed 1 of 1",
+    ])
+  })
+}
+
 test "a listing ignores a film's options, and an ordinary film ignores the depth" with scenarios {
   with_tool(() => {
     expect run_bays(two_jams, "--list-jams 10 --max-frames 1 --scale 16000 --fps 0.001 --fade 0")

@@ -1,6 +1,6 @@
 // Reading the inputs: line endings, remarks, faulty lines and lines that are run together.
 import server/scenarios { CommandResult, run_command, write_file }
-import ../main { frames_in, printed, refusal, render, run_together, with_tool }
+import ../main { frames_in, is_there, printed, refusal, render, run_on, run_together, with_tool }
 import ../samples { one_visit, two_zones_text }
 import ./bays { cart_visit, film_bays }
 
@@ -18,6 +18,30 @@ test "input that can't be used writes nothing" with scenarios {
     }
 
     expect frames_in("film") == []
+  })
+}
+
+test "a plan whose zones overlap, or a log with nothing to draw, makes no folder" with scenarios {
+  with_tool(() => {
+    overlapping = "floor 8 4\nzone A 0 0 5 4\nzone PACK 4 0 4 4\n"
+    expect run_on(overlapping, cart_visit, "--out film --scale 8")
+      == refusal("plan: line 3: this zone overlaps an earlier one")
+
+    report =
+      "log: line 1: hold would take the zone's queue below zero (not drawn): 1000 hold A c1\n"
+    refused = refusal("the log has no entry that can be drawn")
+    expect film_bays("1000 hold A c1\n")
+      == CommandResult { ..refused, stderr: report + refused.stderr }
+    expect not is_there("film")
+  })
+}
+
+test "a log may be out of order, and mix the ways to write a time" with scenarios {
+  log = "2027-01-07T09:00:01+01:00 release A c1\r\n2027-01-07T08:00:00Z reserve A c1\r\n"
+    + "1799308800100 hold A c1\r\n"
+  with_tool(() => {
+    expect film_bays(log, "--fps 29.97 --fade 0")
+      == printed(["31 frames of 480x112 pixels, 161.3 kB each"])
   })
 }
 
@@ -42,6 +66,17 @@ test "a second hold is reported, and drawn" with scenarios {
     write_file("twice", "0 reserve A\n0 reserve A\n0 hold A\n0 hold A\n")
     expect render("twice -o film").stderr
       == "twice: line 4: hold of a zone that is already held (drawn): 0 hold A\n"
+  })
+}
+
+test "a film that ends on a second hold has all of its fade" with scenarios {
+  with_tool(() => {
+    expect film_bays("0 reserve A c1\n0 reserve A c2\n100 hold A c1\n500 hold A c2\n")
+      == CommandResult {
+        ..printed(["16 frames of 480x112 pixels, 161.3 kB each"]),
+        exit_code: 1,
+        stderr: "log: line 4: hold of a zone that is already held (drawn): 500 hold A c2\n",
+      }
   })
 }
 

@@ -8,7 +8,7 @@ import ../palette
 import ../samples { one_visit }
 import ../viewer { Image }
 import ../zone { Fault }
-import ./bays { film_bays, left_bay, right_bay }
+import ./bays { cart_visit, film_bays, left_bay, right_bay, run_bays }
 import ./shifts { Bursts, FewPerSecond, ShortFade, line_of, window_options }
 
 // The floor is centered in 480 pixels, below a bar of 40.
@@ -47,6 +47,13 @@ test "a window has the same frames as that part of the whole film" with scenario
     expect render("log -o none --to 999") == refusal("the film would end before it starts")
     expect render("log -o none --from noon")
       == refusal("--from: the time is neither an RFC 3339 timestamp nor whole milliseconds")
+  })
+}
+
+test "a window of one moment is one frame, at the scale that fills a screen" with scenarios {
+  with_tool(() => {
+    expect run_bays(cart_visit, "--out film --to 1000")
+      == printed(["1 frame of 1280x720 pixels, 2.8 MB each"])
   })
 }
 
