@@ -1,10 +1,11 @@
 import ./model { Burst, Soon, Visit, coarsened, log_of, visits_of }
-import ./samples { lines_of, one_visit, two_zones }
+import ./samples { one_visit, two_zones }
+import ./text_file { TextFile }
 
 const usual = Settings { rate: 10_000, fade: 3, max_frames: 10_000 }
 
 fn scenes(log: Str, settings: Settings = usual) -> List<Scene> {
-  var film = Film.new(zone_log.parse(lines_of(log), two_zones()).entries, 2, settings)
+  var film = Film.new(zone_log.parse(TextFile(log), two_zones()).entries, 2, settings)
   var all = List<Scene>()
   for frame in 0..film.frame_count { all.push(film.scene(frame)) }
   all

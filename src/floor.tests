@@ -1,5 +1,6 @@
 import ./canvas { hex }
-import ./samples { lines_of, two_zones }
+import ./samples { two_zones }
+import ./text_file { TextFile }
 import ./viewer { Image }
 
 const idle = Look { glow: 0, queue: 0, is_held: false }
@@ -197,7 +198,7 @@ fn lone_zone(width: Int, height: Int, scale: Scale, look: Look, name: Str = "PAC
   text = "floor {width} {height}\nzone {name} 0 0 {width} {height}"
   whole = Layout { bounds: Rect.at(0, 0, width * scale, height * scale), scale }
   var page = Canvas.new(width * scale, height * scale, palette.panel)
-  draw_zones(edit page, whole, plan.parse(lines_of(text)) catch _ { panic("it's valid") }, [look])
+  draw_zones(edit page, whole, plan.parse(TextFile(text)) catch _ { panic("it's valid") }, [look])
   page
 }
 

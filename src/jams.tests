@@ -1,9 +1,10 @@
 import time
 import ./model { Burst, Pileup, Stall, coarsened, log_of, visits_of }
-import ./samples { lines_of, two_zones }
+import ./samples { two_zones }
+import ./text_file { TextFile }
 
 fn jams_in(log: Str, depth: Int = 1) -> List<Jam> {
-  ranked(zone_log.parse(lines_of(log), two_zones()).entries, 2, depth)
+  ranked(zone_log.parse(TextFile(log), two_zones()).entries, 2, depth)
 }
 
 test "two carts for three seconds have waited six" {

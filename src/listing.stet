@@ -3,6 +3,7 @@ import printf
 import time
 import ./jams { Jam }
 import ./plan { Plan }
+import ./text_file { TextFile }
 import ./timing { Millis }
 import ./zone_log
 
@@ -15,13 +16,13 @@ pub fn text(
   from: Millis?,
   to: Millis?,
   plan: Plan,
-  lines: [List<u8>],
+  log_file: TextFile,
 ) -> Text {
   var listed = "", in_window = 0
   for at, jam in ranked {
     if not is_in_window(jam, from, to) { continue }
     in_window += 1
-    if in_window <= most { listed.add("{line(at + 1, jam, plan, lines)}\n") }
+    if in_window <= most { listed.add("{line(at + 1, jam, plan, log_file)}\n") }
   }
 
   listed + "listed {min(in_window, most)} of {in_window}\n"
@@ -33,12 +34,12 @@ fn is_in_window(jam: Jam, from: Millis?, to: Millis?) -> Bool {
   not clears_before and not starts_after
 }
 
-// `lines` are the log's, which name the carts.
-pub fn line(number: Int, jam: Jam, plan: Plan, lines: [List<u8>]) -> Text {
+// An entry doesn't keep its cart's name, so that comes from the log's text.
+pub fn line(number: Int, jam: Jam, plan: Plan, log_file: TextFile) -> Text {
   zone = printf.replace_control_chars(plan.zones[jam.zone].name)
   end = jam.end.map(utc) else "open"
   cause = if jam.blocker is some(blocker) {
-    cart = printf.replace_control_chars(blocker.hold.cart(lines) else "?")
+    cart = printf.replace_control_chars(blocker.hold.cart(log_file) else "?")
     "blocked {seconds(blocker.blocked)} by {cart} (line {blocker.hold.line_number})"
   } else {
     "no holder"

@@ -16,8 +16,9 @@ import ./listing { Count }
 import ./picture { Painter }
 import ./plan { Plan }
 import ./reports
+import ./text_file { TextFile }
 import ./timing { Millis }
-import ./zone_log { Entry, Misprint }
+import ./zone_log { Entry, Misprint, ZoneLog }
 
 type FramesPerSecond = Decimal(3) where 0 < it <= 1000, "must be from 0.001 to 1000"
 
@@ -77,40 +78,24 @@ fn read_input(path: Path, out: cli.File?) -> List<u8> {
   }
 }
 
-const byte_order_mark: [u8] = [0xef, 0xbb, 0xbf]
-
-// `unended` is the number of the last line, if that has no line ending.
-type TextFile { lines: List<List<u8>>, unended: Int? }
-
-// A lone CR ends a line too, or the entries after it would be skipped as a remark on the first.
-fn read_text_file(path: Path, out: cli.File?) -> TextFile {
-  contents = read_input(path, out)
-  text = contents.strip_prefix(byte_order_mark) else contents[..]
-  var lines = List<List<u8>>()
-  for part in (text.strip_suffix("\n") else text).split('\n') {
-    for line in part.trim_end_chars("\r").split('\r') { lines.push(copy line) }
-  }
-
-  unended = if text.last() is some('\n' | '\r') { none } else { lines.size }
-  TextFile { lines, unended }
-}
-
 fn read_plan(options: Options) -> Plan {
-  lines = read_text_file(options.plan.path(), options.out).lines
-  plan.parse(lines) catch e {
+  file = TextFile(read_input(options.plan.path(), options.out))
+  plan.parse(file) catch e {
     fail Failure.bad_input("{options.plan.text()}: line {e.line_number}: {e.mistake.message}")
   }
 }
 
-type ReadLog { lines: List<List<u8>>, entries: List<Entry>, has_reports: Bool }
+fn read_log(options: Options, floor_plan: Plan) -> ZoneLog {
+  file = TextFile(read_input(options.log.path(), options.out))
+  zone_log.parse(file, floor_plan)
+}
 
-fn read_and_report_log(options: Options, floor_plan: Plan) -> ReadLog {
-  TextFile { lines, unended } = read_text_file(options.log.path(), options.out)
-  log = zone_log.parse(lines, floor_plan, unended)
+// Returns whether there were any.
+fn print_reports(log_name: cli.File, log: ZoneLog, floor_plan: Plan) -> Bool {
   reported = reports.list(log, floor_plan.zones.size)
-  for report in reported { io.print_error("{options.log.text()}: {report.text(lines)}") }
+  for report in reported { io.print_error("{log_name.text()}: {report.text(log.file)}") }
 
-  ReadLog { lines, entries: log.entries, has_reports: not reported.is_empty() }
+  not reported.is_empty()
 }
 
 fn frame_name(frame: Int) -> Text { "frame_{frame.zero_pad(6)}.ppm" }
@@ -302,13 +287,14 @@ fn list_jams(options: Options, most: Count) -> Bool {
   }
 
   floor_plan = read_plan(options)
-  log = read_and_report_log(options, floor_plan)
+  log = read_log(options, floor_plan)
+  has_reports = print_reports(options.log, log, floor_plan)
   ranked = jams.ranked(log.entries, floor_plan.zones.size, options.depth)
-  io.write_stdout(listing.text(ranked, most, from, to, floor_plan, log.lines)) catch e {
+  io.write_stdout(listing.text(ranked, most, from, to, floor_plan, log.file)) catch e {
     fail Failure.write_failed("the list wasn't printed: {e}")
   }
 
-  log.has_reports
+  has_reports
 }
 
 fn find_jam(number: Count, entries: [Entry], zone_count: Size, depth: Count) -> Jam {
@@ -340,12 +326,13 @@ fn make_film(options: Options) -> Bool {
     )
   }
 
-  log = read_and_report_log(options, floor_plan)
+  log = read_log(options, floor_plan)
+  has_reports = print_reports(options.log, log, floor_plan)
   var jam_line: Text? = none
   if options.jam is some(number) {
     jam = find_jam(number, log.entries, floor_plan.zones.size, options.depth)
     settings = settings.for_jam(jam)
-    jam_line = listing.line(number, jam, floor_plan, log.lines)
+    jam_line = listing.line(number, jam, floor_plan, log.file)
   }
 
   var movie = Film.new(log.entries, floor_plan.zones.size, settings) catch e {
@@ -359,7 +346,7 @@ fn make_film(options: Options) -> Bool {
     fail Failure.write_failed("the film is incomplete: {e.text()}")
   }
 
-  log.has_reports
+  has_reports
 }
 
 fn report_error(exit_code: u8, message: Str) -> u8 {

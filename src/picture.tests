@@ -1,11 +1,12 @@
-import ./samples { lines_of, two_zones }
+import ./samples { two_zones }
+import ./text_file { TextFile }
 import ./timing { Millis, Timing }
 import ./viewer { Image }
 import ./zone { Zone }
 import ./zone_log
 
 fn floor_of(width: Int, height: Int) -> Plan {
-  plan.parse(lines_of("floor {width} {height}\nzone A 0 0 1 1"))
+  plan.parse(TextFile("floor {width} {height}\nzone A 0 0 1 1"))
 }
 
 const lit = Look { glow: 200, queue: 9, is_held: true }
@@ -40,7 +41,7 @@ test "the clock's text names the very millisecond" (time: Millis) {
 // A legend of either size, below a zone in the top left corner that has this look.
 fn frame_with_legend(look: Look) -> (Image, Rect) {
   text = "floor {each(60, 120)} 4\nzone A 0 0 8 4"
-  frame = Painter.new(plan.parse(lines_of(text)), 8).draw(Scene { time: 0, zones: [look] })
+  frame = Painter.new(plan.parse(TextFile(text)), 8).draw(Scene { time: 0, zones: [look] })
   (Image.of(frame.ppm()), Rect.at(0, frame.height - bar_height, frame.width, bar_height))
 }
 

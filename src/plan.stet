@@ -1,4 +1,5 @@
 // Reads a floor plan: the floor's size, and the racks and zones on it, in grid cells.
+import ./text_file { TextFile }
 
 // At the smallest scale, a floor of this many cells makes a picture 16,000 pixels across.
 const max_side = 2000
@@ -30,13 +31,13 @@ pub table Mistake | message: Str {
 
 pub data InvalidPlan { line_number: Int, mistake: Mistake }
 
-pub fn parse(lines: [List<u8>]) -> Plan {
+pub fn parse(file: TextFile) -> Plan {
   var plan: Plan? = none
-  for index, line in lines {
+  for index, line in file.lines {
     add_line(edit plan, line) catch mistake { fail InvalidPlan { line_number: index + 1, mistake } }
   }
 
-  last_line = max(lines.size, 1)
+  last_line = max(file.lines.size, 1)
   whole = take plan else fail InvalidPlan { line_number: last_line, mistake: :no_floor }
   if whole.zones.is_empty() {
     fail InvalidPlan { line_number: last_line, mistake: :no_zones }

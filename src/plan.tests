@@ -1,12 +1,10 @@
-import ./samples { lines_of }
-
 fn mistake_in(text: Str) -> (Int, Mistake)? {
-  _ = parse(lines_of(text)) catch e { return (e.line_number, e.mistake) }
+  _ = parse(TextFile(text)) catch e { return (e.line_number, e.mistake) }
   none
 }
 
 test "a plan has a floor, racks and zones" {
-  plan = parse(lines_of("# Bay 4\n\nfloor 9 5\nrack 0 0 9 1\n zone A 0 1 4 4\nzone B\t4 1 5 4\n"))
+  plan = parse(TextFile("# Bay 4\n\nfloor 9 5\nrack 0 0 9 1\n zone A 0 1 4 4\nzone B\t4 1 5 4\n"))
   expect (plan.width, plan.height) == (9, 5)
   expect plan.racks == [Area { x: 0, y: 0, width: 9, height: 1 }]
   expect plan.zones[1] == Place { name: "B", area: Area { x: 4, y: 1, width: 5, height: 4 } }
@@ -21,7 +19,7 @@ test "a mistake is given with its line" {
   expect mistake_in("floor 5 5\nrack 0 0 1 1") == (2, :no_zones)
   expect mistake_in("floor 5 5\nfloor 6 6") == (2, :unknown_line)
   expect mistake_in("floor 5 5\nzone A 0 0 1 1\nzone A 1 1 1 1") == (3, :repeated_name)
-  expect parse([[0xff]]) fails InvalidPlan { line_number: 1, mistake: :not_utf8 }
+  expect parse(TextFile([0xff])) fails InvalidPlan { line_number: 1, mistake: :not_utf8 }
 }
 
 test "a zone has to be on the floor" {
@@ -39,6 +37,6 @@ test "zones may touch, but not share a cell" {
 }
 
 test "a comment needn't be UTF-8" {
-  expect parse([concat(["# K", [0xf6], "ln"])] + lines_of("floor 1 1\nzone A 0 0 1 1")).zones.size
-    == 1
+  file = TextFile(concat(["# K", [0xf6], "ln\nfloor 1 1\nzone A 0 0 1 1"]))
+  expect parse(file).zones.size == 1
 }

@@ -1,7 +1,8 @@
-import ./samples { lines_of, two_zones }
+import ./samples { two_zones }
+import ./text_file { TextFile }
 import ./zone_log
 
-fn entries_of(text: Str) -> List<Entry> { zone_log.parse(lines_of(text), two_zones()).entries }
+fn entries_of(text: Str) -> List<Entry> { zone_log.parse(TextFile(text), two_zones()).entries }
 
 test "an entry counts from its own millisecond, and only for its own zone" {
   var replay = Replay.new(entries_of("100 reserve A\n100 hold A\n200 reserve B"), 2)

@@ -1,6 +1,7 @@
 // Lists the log's lines that a reviewer should be told about.
 import printf
 import ./replay { is_drawn, state_after }
+import ./text_file { TextFile }
 import ./zone { Fault }
 import ./zone_log { Entry, ZoneLog }
 
@@ -80,8 +81,9 @@ pub fn list(log: ZoneLog, zone_count: Size) -> List<Report> {
   reports
 }
 
-pub fn Report.text(self, lines: [List<u8>]) -> Text {
-  line = printf.replace_control_chars(lines[@line_number - 1].utf8_lossy().replace("\t", " "))
+pub fn Report.text(self, log_file: TextFile) -> Text {
+  written = log_file.line(@line_number).bytes
+  line = printf.replace_control_chars(written.utf8_lossy().replace("\t", " "))
   "line {@line_number}: {@message} ({@outcome.text}): {line}"
 }
 
@@ -94,6 +96,6 @@ pub proof fn an_entry_that_is_not_drawn_is_a_fault(entries: [Entry], at: Size) {
 
 test "a quoted line can't change the terminal" {
   report = Report { line_number: 1, message: "bad", outcome: :not_drawn }
-  expect report.text([concat(["5\thold ", [0x1b], "[8m"])])
+  expect report.text(TextFile(concat(["5\thold ", [0x1b], "[8m"])))
     == "line 1: bad (not drawn): 5 hold �[8m"
 }

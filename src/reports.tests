@@ -23,6 +23,8 @@ fn joined(line: [Written]) -> List<u8> {
   line.flat_map(written => concat([written.visit.line(), bytes_of(written.remark)]))
 }
 
+fn log_of(lines: [List<u8>]) -> ZoneLog { zone_log.parse(TextFile(lines.join("\n")), two_zones()) }
+
 fn played(log: ZoneLog) -> List<Text> {
   log.entries.map(entry => "{entry.line_number} {entry.time} {entry.action} {entry.zone}")
 }
@@ -33,10 +35,10 @@ fn messages(log: ZoneLog, line_number: Int) -> List<Text> {
 
 test "whichever line endings are lost, no entry is lost in silence" (written: List<Line>) {
   lines = written.map(line => joined(line))
-  log = zone_log.parse(lines, two_zones())
+  log = log_of(lines)
 
   // The same log with only three words on each line says how the first entries are to be played.
-  firsts = zone_log.parse(lines.map(line => line.words().list()[..3].join(" ")), two_zones())
+  firsts = log_of(lines.map(line => line.words().list()[..3].join(" ")))
   expect played(log) == played(firsts)
 
   for at, line in written {

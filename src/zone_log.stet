@@ -1,6 +1,7 @@
 // Reads the traffic controller's log, whose lines are `TIME ACTION ZONE`.
 import time
 import ./plan { Plan }
+import ./text_file { Line, TextFile }
 import ./timing { Millis }
 import ./zone { Action }
 
@@ -25,7 +26,7 @@ pub table Misprint | message: Str {
 pub data Unreadable { line_number: Int, misprint: Misprint }
 
 // The entries are in order of time, and in the log's order where their stamps are equal.
-pub data ZoneLog { entries: List<Entry>, unreadable: List<Unreadable> }
+pub data ZoneLog { file: TextFile, entries: List<Entry>, unreadable: List<Unreadable> }
 
 // A stamp between two milliseconds counts as the later one, so that no frame shows it early. One in
 // a leap second counts as the midnight that ends it. The other fields keep its exact order.
@@ -47,46 +48,45 @@ pub spec fn is_in_order(entries: [Entry]) -> Bool {
 
 pub spec fn is_blank_or_comment(line: [u8]) -> Bool { (line.trim().first() else '#') == '#' }
 
-// `unended` is the number of the last line, if that has no line ending.
-pub fn parse(lines: [List<u8>], plan: Plan, unended: Int? = none) -> ZoneLog {
-  claim is_in_order(result.entries)
+pub fn parse(take file: TextFile, plan: Plan) -> ZoneLog {
+  claim result.file == old file and is_in_order(result.entries)
 
   // Each line that says something is an entry or is listed as unreadable, under its own number.
-  claim every index, line in lines {
+  claim every index, line in result.file.lines {
     if not is_blank_or_comment(line)
-        and parse_entry(line, index + 1, plan, unended) returns parsed {
+        and parse_entry(result.file.line(index + 1), plan) returns parsed {
       result.entries.has(parsed.1)
     }
   }
 
-  claim every index, line in lines {
+  claim every index, line in result.file.lines {
     if not is_blank_or_comment(line)
-        and parse_entry(line, index + 1, plan, unended) fails misprint {
+        and parse_entry(result.file.line(index + 1), plan) fails misprint {
       result.unreadable.has(Unreadable { line_number: index + 1, misprint })
     }
   }
 
   // That leaves no room for one that's repeated or made up.
   claim result.entries.size + result.unreadable.size
-    == lines.count(line => not is_blank_or_comment(line))
+    == result.file.lines.count(line => not is_blank_or_comment(line))
 
   var stamped = List<(Stamp, Entry)>(), unreadable = List<Unreadable>()
-  for index, line in lines {
-    invariant every at, done in lines[..index] {
-      if not is_blank_or_comment(done) and parse_entry(done, at + 1, plan, unended) returns parsed {
+  for index, line in file.lines {
+    invariant every at, done in file.lines[..index] {
+      if not is_blank_or_comment(done) and parse_entry(file.line(at + 1), plan) returns parsed {
         stamped.has(parsed)
       }
     }
 
-    invariant every at, done in lines[..index] {
-      if not is_blank_or_comment(done) and parse_entry(done, at + 1, plan, unended) fails misprint {
+    invariant every at, done in file.lines[..index] {
+      if not is_blank_or_comment(done) and parse_entry(file.line(at + 1), plan) fails misprint {
         unreadable.has(Unreadable { line_number: at + 1, misprint })
       }
     }
 
     text = line.trim()
     if text.is_empty() or text.starts_with("#") { continue }
-    parsed = parse_entry(line, index + 1, plan, unended) catch misprint {
+    parsed = parse_entry(file.line(index + 1), plan) catch misprint {
       unreadable.push(Unreadable { line_number: index + 1, misprint })
       continue
     }
@@ -96,17 +96,17 @@ pub fn parse(lines: [List<u8>], plan: Plan, unended: Int? = none) -> ZoneLog {
 
   // Skipping a line that's out of order would let a later entry change what an earlier frame shows.
   stamped.sort_by(((stamp, entry)) => (entry.time, stamp.order()))
-  ZoneLog { entries: stamped.map(((_, entry)) => entry), unreadable }
+  ZoneLog { file, entries: stamped.map(((_, entry)) => entry), unreadable }
 }
 
 // Words after the zone, such as a cart's name, are never played.
-fn parse_entry(line: [u8], line_number: Int, plan: Plan, unended: Int?) -> (Stamp, Entry) {
+fn parse_entry(line: Line, plan: Plan) -> (Stamp, Entry) {
   claim if succeeds {
-    result.1.line_number == line_number and result.1.time == result.0.time
+    result.1.line_number == line.number and result.1.time == result.0.time
   }
 
   claim if succeeds {
-    words = line.word_list()
+    words = line.bytes.word_list()
     words.size >= 3
       and parse_stamp(words[0]) == result.0
       and words[1] == result.1.action.name.bytes
@@ -116,7 +116,7 @@ fn parse_entry(line: [u8], line_number: Int, plan: Plan, unended: Int?) -> (Stam
 
   // It's marked just if the words after the zone have an action directly before a zone's name.
   claim if succeeds {
-    words = line.word_list()
+    words = line.bytes.word_list()
     result.1.is_run_together == any at in 4..words.size {
       (any action: Action { action.name.bytes == words[at - 1] })
         and plan.zones.any(zone => zone.name.bytes == words[at])
@@ -125,23 +125,23 @@ fn parse_entry(line: [u8], line_number: Int, plan: Plan, unended: Int?) -> (Stam
 
   // If the zone's name could have gone on, it still couldn't have been another zone's.
   claim if succeeds
-      and unended == line_number
-      and line.word_list() is [_, _, name]
-      and line.ends_with(name) {
+      and not line.has_ending
+      and line.bytes.word_list() is [_, _, name]
+      and line.bytes.ends_with(name) {
     every index, zone in plan.zones {
       if zone.name.bytes.starts_with(name) { index == result.1.zone }
     }
   }
 
   // A line is only refused if it has to be.
-  claim if line.word_list() is [time_word, action_word, zone_name, ..]
+  claim if line.bytes.word_list() is [time_word, action_word, zone_name, ..]
       and is_utf8(time_word)
       and parse_stamp(time_word) is not none
       and (any action: Action { action.name.bytes == action_word })
       and plan.zones.any(zone => zone.name.bytes == zone_name) {
-    if unended == line_number
-        and line.word_list().size == 3
-        and line.ends_with(zone_name)
+    if not line.has_ending
+        and line.bytes.word_list().size == 3
+        and line.bytes.ends_with(zone_name)
         and plan.zones.any(
           zone => zone.name.size > zone_name.size and zone.name.bytes.starts_with(zone_name)
         ) {
@@ -151,16 +151,16 @@ fn parse_entry(line: [u8], line_number: Int, plan: Plan, unended: Int?) -> (Stam
     }
   }
 
-  words = line.words().list()
+  words = line.bytes.words().list()
   [time_word, action_word, zone_name, ..] = words else fail Misprint.too_few_words
   stamp = parse_stamp(text_of(time_word)) else fail Misprint.bad_time
   action = Action.from_name(text_of(action_word)) else fail Misprint.unknown_action
   zone = plan.find_zone(text_of(zone_name)) else fail Misprint.unknown_zone
-  ends_at_zone = unended == line_number and words.size == 3 and line.ends_with(zone_name)
+  ends_at_zone = not line.has_ending and words.size == 3 and line.bytes.ends_with(zone_name)
   if ends_at_zone and plan.has_longer_name(zone_name) { fail Misprint.cut_short }
 
   is_run_together = has_action_and_zone(words[3..], plan)
-  (stamp, Entry { line_number, time: stamp.time, action, zone, is_run_together })
+  (stamp, Entry { line_number: line.number, time: stamp.time, action, zone, is_run_together })
 }
 
 // The time isn't looked for, since a lost line ending joins it to the word before it.
@@ -175,9 +175,9 @@ fn has_action_and_zone(words: [[u8]], plan: Plan) -> Bool {
 }
 
 // The first word after the zone. On a run-together line, the next entry's time may be part of it.
-pub fn Entry.cart(self, lines: [List<u8>]) -> Text? {
+pub fn Entry.cart(self, log_file: TextFile) -> Text? {
   if @is_run_together { return none }
-  (try lines[@line_number - 1].trim().words().get(3)).utf8_lossy()
+  (try log_file.line(@line_number).bytes.trim().words().get(3)).utf8_lossy()
 }
 
 fn text_of(word: [u8]) -> Str { word.utf8() else fail Misprint.not_utf8 }

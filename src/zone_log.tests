@@ -1,6 +1,6 @@
-import ./samples { lines_of, two_zones }
+import ./samples { two_zones }
 
-fn read(text: Str) -> ZoneLog { parse(lines_of(text), two_zones()) }
+fn read(text: Str) -> ZoneLog { parse(TextFile(text), two_zones()) }
 
 fn line_order(text: Str) -> List<Int> { read(text).entries.map(entry => entry.line_number) }
 
@@ -110,7 +110,7 @@ test "stamps play in their true order, each at the first millisecond that isn't 
 }
 
 table BadLine  | text: Str                          | misprint: Misprint {
-  cut_short    | "5 hold"                           | :too_few_words
+  no_zone      | "5 hold"                           | :too_few_words
   no_offset    | "2027-01-07T08:00:00 hold A"       | :bad_time
   no_such_day  | "2027-02-30T08:00:00Z hold A"      | :bad_time
   seconds      | "1.5 hold A"                       | :bad_time
@@ -127,15 +127,25 @@ test "an unreadable line is listed, and the rest are still read" {
   expect log.entries.size == 2
 }
 
+test "only a last line with no ending can be cut short" {
+  floor = plan.parse(TextFile("floor 2 1\nzone Z1 0 0 1 1\nzone Z12 1 0 1 1"))
+  log = "1 reserve Z1\n2 reserve Z1"
+  expect parse(TextFile(log), floor).unreadable
+    == [Unreadable { line_number: 2, misprint: :cut_short }]
+  expect parse(TextFile(log + "\n"), floor).unreadable == []
+}
+
 test "a damaged line is either read or listed" (position: u8, new_byte: u8) {
   var line = copy "2027-01-07T08:00:00.250Z reserve A".bytes
   line[Int(position) % line.size] = new_byte
-  log = parse([line], two_zones())
+
+  // It's still one line if the new byte is a line ending.
+  log = parse(TextFile { lines: [line], has_last_ending: true }, two_zones())
   expect log.entries.size + log.unreadable.size == if line.trim().starts_with("#") { 0 } else { 1 }
 }
 
 test "a cart's name needn't be UTF-8" {
-  log = parse([concat(["5 release A K", [0xf6], "ln-7"])], two_zones())
+  log = parse(TextFile(concat(["5 release A K", [0xf6], "ln-7"])), two_zones())
   expect log.unreadable == []
   expect log.entries == [Entry { line_number: 1, time: 5, action: :release, zone: 0 }]
 }
@@ -143,7 +153,7 @@ test "a cart's name needn't be UTF-8" {
 test "a time, an action and a zone do have to be UTF-8" {
   var line = copy "5 release A".bytes
   line[each(0, 2, 10)] = 0xf6
-  expect parse([line], two_zones()).unreadable
+  expect parse(TextFile(line), two_zones()).unreadable
     == [Unreadable { line_number: 1, misprint: :not_utf8 }]
 }
 
@@ -163,7 +173,7 @@ test is_run_together {
 }
 
 test "an entry's own zone is never taken for the next one's action" {
-  floor = plan.parse(lines_of("floor 2 1\nzone hold 0 0 1 1\nzone A 1 0 1 1"))
-  log = parse(lines_of("1 reserve hold A\n2 hold hold hold\n3 release hold hold hold"), floor)
+  floor = plan.parse(TextFile("floor 2 1\nzone hold 0 0 1 1\nzone A 1 0 1 1"))
+  log = parse(TextFile("1 reserve hold A\n2 hold hold hold\n3 release hold hold hold"), floor)
   expect log.entries.map(entry => entry.is_run_together) == [false, false, true]
 }
