@@ -34,6 +34,7 @@ pub data InvalidPlan { line_number: Int, mistake: Mistake }
 pub fn parse(file: TextFile) -> Plan {
   var plan: Plan? = none
   for index, line in file.lines {
+    if text_file.is_skipped(line) { continue }
     add_line(edit plan, line) catch mistake { fail InvalidPlan { line_number: index + 1, mistake } }
   }
 
@@ -61,9 +62,7 @@ pub fn Plan.has_longer_name(self, start: [u8]) -> Bool {
 }
 
 fn add_line(edit plan: Plan?, line: [u8]) {
-  trimmed = line.trim()
-  if trimmed.is_empty() or trimmed.starts_with("#") { return }
-  text = trimmed.utf8() else fail Mistake.not_utf8
+  text = line.trim().utf8() else fail Mistake.not_utf8
   words = text.words().list()
 
   if edit plan is some(started) {

@@ -26,3 +26,9 @@ pub fn TextFile.line(self, number: Int) -> Line {
 
   Line { number, bytes: @lines[number - 1], has_ending: number < @lines.size or @has_last_ending }
 }
+
+// Both kinds of file skip blank lines and comments.
+pub fn is_skipped(line: [u8]) -> Bool {
+  text = line.trim()
+  text.is_empty() or text.starts_with("#")
+}

@@ -12,3 +12,10 @@ test "only a last line can lack its ending" {
   expect file.line(1) == Line { number: 1, bytes: "a", has_ending: true }
   expect file.line(2) == Line { number: 2, bytes: "b", has_ending: ending != "" }
 }
+
+test is_skipped {
+  ""                => true
+  " \t"             => true
+  " # Night shift"  => true
+  "5 hold A # late" => false
+}

@@ -46,6 +46,7 @@ pub spec fn is_in_order(entries: [Entry]) -> Bool {
   }
 }
 
+// The claims use this, and not `text_file.is_skipped`, so that a slip in that fails their proof.
 pub spec fn is_blank_or_comment(line: [u8]) -> Bool { (line.trim().first() else '#') == '#' }
 
 pub fn parse(take file: TextFile, plan: Plan) -> ZoneLog {
@@ -84,8 +85,7 @@ pub fn parse(take file: TextFile, plan: Plan) -> ZoneLog {
       }
     }
 
-    text = line.trim()
-    if text.is_empty() or text.starts_with("#") { continue }
+    if text_file.is_skipped(line) { continue }
     parsed = parse_entry(file.line(index + 1), plan) catch misprint {
       unreadable.push(Unreadable { line_number: index + 1, misprint })
       continue
