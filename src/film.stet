@@ -1,5 +1,6 @@
 // Decides which frames a film has, and what each of them shows.
 import time
+import ./count { Count }
 import ./glow { FadeFrames, Level }
 import ./jams { Jam }
 import ./replay { Replay, drawn_entries, is_drawn, state_at }
@@ -7,18 +8,16 @@ import ./timing { Millis, Rate, Timing }
 import ./zone { Zone }
 import ./zone_log { Entry, is_in_order }
 
-pub type FrameLimit = Int where it >= 1, "must be at least 1"
-
 // Without `from`, the film starts at the first entry that's drawn. Without `to`, it ends `fade`
 // frames after the last, so that a final release reaches dark, or after `cleared` if that's given.
 pub data Settings {
   rate: Rate,
   fade: FadeFrames,
-  max_frames: FrameLimit,
+  max_frames: Count,
   from: Millis? = none,
   to: Millis? = none,
-  cleared: Millis? = none,  // when the jam that's filmed clears
-  mark_depth: Int? = none,  // the queue that a jam has to reach, if jams are marked
+  cleared: Millis? = none,    // when the jam that's filmed clears
+  mark_depth: Count? = none,  // the queue that a jam has to reach, if jams are marked
 }
 
 // The settings that film this jam, at each end that these leave open.
@@ -42,7 +41,7 @@ pub data TooLong { frame_count: Int, first: Entry?, last: Entry? }
 pub type Film {
   pub readonly timing: Timing,
   pub readonly fade: FadeFrames,
-  pub readonly mark_depth: Int?,
+  pub readonly mark_depth: Count?,
   pub readonly frame_count: Int,
   replay: Replay,
 }
@@ -141,7 +140,7 @@ pub fn Film.scene(edit self, frame: Int) -> Scene {
   }
 }
 
-fn look(zone: Zone, timing: Timing, fade: FadeFrames, mark_depth: Int?, frame: Int) -> Look {
+fn look(zone: Zone, timing: Timing, fade: FadeFrames, mark_depth: Count?, frame: Int) -> Look {
   claim result.queue == zone.queue and result.is_held == zone.is_held
   claim result.glow == glow.level(zone, timing, fade, frame)
   claim result.is_marked == (mark_depth is some(depth) and zone.is_in_jam(depth))

@@ -99,7 +99,7 @@ test "a film's start, length and brightness match the model's" (
   fade: FewFrames,
   from: Soon?,
   to: Soon?,
-  limit: FrameLimit,
+  limit: Count,
 ) {
   visits = visits_of(bursts)
   settings = Settings {

@@ -1,5 +1,6 @@
 // Finds the times when carts were waiting for a zone, and ranks them.
 import time
+import ./count { Count }
 import ./replay { drawn_entries, fits_in_memory, logged_by, state_after, state_at }
 import ./rules { is_log, striking_out_keeps_earlier_states }
 import ./timing { Millis }
@@ -60,7 +61,7 @@ pub spec fn is_ranked_before(first: Jam, second: Jam) -> Bool {
 }
 
 // The jams whose peak reaches `depth`, with the worst first.
-pub fn ranked(entries: [Entry], zone_count: Size, depth: Int) -> List<Jam> {
+pub fn ranked(entries: [Entry], zone_count: Size, depth: Count) -> List<Jam> {
   proved require is_in_order(entries)
 
   claim every jam in result {
@@ -71,9 +72,7 @@ pub fn ranked(entries: [Entry], zone_count: Size, depth: Int) -> List<Jam> {
 
   // Whenever a frame shows a queue that deep, there's exactly one jam for it.
   claim every zone: Size, now: Millis {
-    if queue_at(entries, zone, now) >= max(depth, 1) {
-      result.count(jam => jam.covers(zone, now)) == 1
-    }
+    if queue_at(entries, zone, now) >= depth { result.count(jam => jam.covers(zone, now)) == 1 }
   }
 
   claim every at in 1..result.size { is_ranked_before(result[at - 1], result[at]) }
@@ -84,7 +83,7 @@ pub fn ranked(entries: [Entry], zone_count: Size, depth: Int) -> List<Jam> {
   jams
 }
 
-fn ranked_of_drawn(drawn: [Entry], depth: Int) -> List<Jam> {
+fn ranked_of_drawn(drawn: [Entry], depth: Count) -> List<Jam> {
   proved require is_in_order(drawn)
 
   claim every jam in result {
@@ -92,9 +91,7 @@ fn ranked_of_drawn(drawn: [Entry], depth: Int) -> List<Jam> {
   }
 
   claim every zone: Size, now: Millis {
-    if queue_at(drawn, zone, now) >= max(depth, 1) {
-      result.count(jam => jam.covers(zone, now)) == 1
-    }
+    if queue_at(drawn, zone, now) >= depth { result.count(jam => jam.covers(zone, now)) == 1 }
   }
 
   claim every at in 1..result.size { is_ranked_before(result[at - 1], result[at]) }
@@ -117,7 +114,7 @@ fn ranked_of_drawn(drawn: [Entry], depth: Int) -> List<Jam> {
     }
 
     invariant every done: Size, now: Millis {
-      if queue_at(drawn, done, now) >= max(depth, 1) and not _rest.has(done) {
+      if queue_at(drawn, done, now) >= depth and not _rest.has(done) {
         jams.count(jam => jam.covers(done, now)) == 1
       }
     }

@@ -3,7 +3,7 @@ import ./model { Burst, Pileup, Stall, coarsened, log_of, visits_of }
 import ./samples { two_zones }
 import ./text_file { TextFile }
 
-fn jams_in(log: Str, depth: Int = 1) -> List<Jam> {
+fn jams_in(log: Str, depth: Count = 1) -> List<Jam> {
   ranked(zone_log.parse(TextFile(log), two_zones()).entries, 2, depth)
 }
 

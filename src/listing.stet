@@ -1,13 +1,12 @@
 // Puts jams into words.
 import printf
 import time
+import ./count { Count }
 import ./jams { Jam }
 import ./plan { Plan }
 import ./text_file { TextFile }
 import ./timing { Millis }
 import ./zone_log
-
-pub type Count = Int where it >= 1, "must be at least 1"
 
 // The worst jams of those in the window, a line each, and then a line that counts them.
 pub fn text(
@@ -35,7 +34,7 @@ fn is_in_window(jam: Jam, from: Millis?, to: Millis?) -> Bool {
 }
 
 // An entry doesn't keep its cart's name, so that comes from the log's text.
-pub fn line(number: Int, jam: Jam, plan: Plan, log_file: TextFile) -> Text {
+pub fn line(number: Count, jam: Jam, plan: Plan, log_file: TextFile) -> Text {
   zone = printf.replace_control_chars(plan.zones[jam.zone].name)
   end = jam.end.map(utc) else "open"
   cause = if jam.blocker is some(blocker) {

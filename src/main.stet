@@ -8,11 +8,12 @@ import printf
 import system
 import time
 import unix { FileInfo }
-import ./film { Film, FrameLimit, NoFilm, Settings, TooLong }
+import ./count { Count }
+import ./film { Film, NoFilm, Settings, TooLong }
 import ./floor { Scale }
 import ./glow { FadeFrames }
 import ./jams { Jam }
-import ./listing { Count }
+import ./listing
 import ./picture { Painter }
 import ./plan { Plan }
 import ./reports
@@ -26,18 +27,18 @@ type FramesPerSecond = Decimal(3) where 0 < it <= 1000, "must be from 0.001 to 1
 data Options {
   plan: cli.File,
   log: cli.File,
-  out: cli.File?,                   // the folder for the frames (required for a film)
-  fps: FramesPerSecond = 10,        // frames for each second of the log
-  fade: FadeFrames = 10,            // frames that a released zone takes to go dark
-  from: Text?,                      // the first frame's time, written as in the log
-  to: Text?,                        // the time at which to stop
-  max_frames: FrameLimit = 10_000,  // refuse a film that has more frames than this
-  scale: Scale?,                    // pixels across each cell of the plan
-  replace: Bool,                    // remove an earlier film's frames from the folder
-  list_jams: Count?,                // print the N worst jams, and make no film
-  jam: Count?,                      // film the jam that has this number in the list
-  mark_jams: Bool,                  // put a magenta band in each zone that's in a jam
-  depth: Count = 3,                 // the queue that a jam has to reach
+  out: cli.File?,              // the folder for the frames (required for a film)
+  fps: FramesPerSecond = 10,   // frames for each second of the log
+  fade: FadeFrames = 10,       // frames that a released zone takes to go dark
+  from: Text?,                 // the first frame's time, written as in the log
+  to: Text?,                   // the time at which to stop
+  max_frames: Count = 10_000,  // refuse a film that has more frames than this
+  scale: Scale?,               // pixels across each cell of the plan
+  replace: Bool,               // remove an earlier film's frames from the folder
+  list_jams: Count?,           // print the N worst jams, and make no film
+  jam: Count?,                 // film the jam that has this number in the list
+  mark_jams: Bool,             // put a magenta band in each zone that's in a jam
+  depth: Count = 3,            // the queue that a jam has to reach
 }
   where out is not none or list_jams is not none, "--out is needed",
     list_jams is none or not mark_jams, "--list-jams can't be used with --mark-jams",
@@ -229,7 +230,7 @@ fn summary(film: Film, painter: Painter) -> Text {
 }
 
 // Nothing can tell which stamp is wrong, so it points to those that set the film's length.
-fn too_long_message(wanted: TooLong, limit: FrameLimit, jam_line: Text?) -> Text {
+fn too_long_message(wanted: TooLong, limit: Count, jam_line: Text?) -> Text {
   frames = wanted.frame_count.with_noun("frame", "frames")
   var message = "the film would have {frames}, and the limit is {limit.with_commas()}."
   if jam_line is some(line) {

@@ -1,6 +1,7 @@
 // The rules about bands, proved of a whole log. `Film.scene` is proved to mark a zone just when its
 // `state_at` the frame's time `is_in_jam`.
 import time
+import ./count { Count }
 import ./jams { Jam, queue_at }
 import ./replay { logged_by, state_after, state_at }
 import ./rules { is_log }
@@ -10,18 +11,18 @@ import ./zone_log { Entry, is_in_order }
 part proofs/marks
 
 // The jam is this zone's, hasn't cleared, and has reached the depth by now.
-pub spec fn is_due_a_band(jam: Jam, entries: [Entry], zone: Int, depth: Int, now: Int) -> Bool {
+pub spec fn is_due_a_band(jam: Jam, entries: [Entry], zone: Int, depth: Count, now: Int) -> Bool {
   jam.covers(zone, now) and any then in jam.start..=now { queue_at(entries, zone, then) >= depth }
 }
 
 pub proof fn the_marked_jams_are_the_listed_ones(
   entries: [Entry],
   zone_count: Size,
-  depth: Int,
+  depth: Count,
   zone: Size,
   now: Millis,
 ) {
-  require is_in_order(entries), entries.size <= Size.max_items(), depth >= 1
+  require is_in_order(entries), entries.size <= Size.max_items()
 
   claim if jams.ranked(entries, zone_count, depth) returns listed {
     state_at(entries, zone, now).is_in_jam(depth)
@@ -43,8 +44,8 @@ pub proof fn the_marked_jams_are_the_listed_ones(
 
 // This says nothing of jams: a reviewer is never sent to a zone where nobody is waiting, and never
 // misses one whose queue is at the depth.
-pub proof fn a_band_agrees_with_the_count(entries: [Entry], depth: Int, zone: Size, now: Int) {
-  require is_log(entries), depth >= 1
+pub proof fn a_band_agrees_with_the_count(entries: [Entry], depth: Count, zone: Size, now: Int) {
+  require is_log(entries)
 
   claim if state_at(entries, zone, now).is_in_jam(depth) {
     queue_at(entries, zone, now) > 0

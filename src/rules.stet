@@ -1,5 +1,6 @@
 // The rules of NOTES.md, proved of a whole log and all of its frames. `Film.scene` is proved to
 // show each zone's `state_at` the frame's time, and that state's `level`.
+import ./count { Count }
 import ./film { Settings, span }
 import ./glow { FadeFrames, level }
 import ./jams { Jam }
@@ -190,7 +191,7 @@ pub proof fn faulty_entries_change_no_jam(
   one: [Entry],
   other: [Entry],
   zone_count: Size,
-  depth: Int,
+  depth: Count,
 ) {
   require is_in_order(one), is_in_order(other), max(one.size, other.size) <= Size.max_items()
   require drawn_entries(one) == drawn_entries(other)

@@ -1,4 +1,5 @@
 // What one log entry does to one zone.
+import ./count { Count }
 import ./timing { Millis }
 
 pub type Action =
@@ -26,7 +27,7 @@ pub fn Zone.peak(self) -> Int {
 }
 
 // It's false of a queue that only reaches the depth later, since no frame may show the future.
-pub fn Zone.is_in_jam(self, depth: Int) -> Bool { @queue > 0 and @peak() >= depth }
+pub fn Zone.is_in_jam(self, depth: Count) -> Bool { @queue > 0 and @peak() >= depth }
 
 pub table Fault | is_drawn: Bool | message: Str {
   nobody_holds  | false          | "release of a zone that nobody holds"

@@ -79,7 +79,7 @@ proof fn drawn_is_in_order(entries: [Entry]) {
   if entries.size > 0 { drawn_is_in_order(entries[..entries.size - 1]) }
 }
 
-proof fn deep_jams_are_kept(jams: [Jam], zone: Int, now: Int, depth: Int) {
+proof fn deep_jams_are_kept(jams: [Jam], zone: Int, now: Int, depth: Count) {
   require every jam in jams { not jam.covers(zone, now) or jam.peak >= depth }
 
   claim jams.filter(jam => jam.peak >= depth).count(jam => jam.covers(zone, now))
@@ -91,7 +91,7 @@ proof fn deep_jams_suit_the_whole_log(
   found: [Jam],
   entries: [Entry],
   zone: Int,
-  depth: Int,
+  depth: Count,
   log_end: Int,
 ) {
   spec own = entries.filter(entry => entry.zone == zone)
@@ -105,9 +105,7 @@ proof fn deep_jams_suit_the_whole_log(
   spec deep = found.filter(jam => jam.peak >= depth)
   claim every jam in found { jam.is_true_of(entries, log_end) }
   claim every now: Millis {
-    if queue_at(entries, zone, now) >= max(depth, 1) {
-      deep.count(jam => jam.covers(zone, now)) == 1
-    }
+    if queue_at(entries, zone, now) >= depth { deep.count(jam => jam.covers(zone, now)) == 1 }
   }
 
   claim every other: Size, now: Millis {
@@ -119,11 +117,9 @@ proof fn deep_jams_suit_the_whole_log(
   }
 
   prove every now: Millis {
-    if queue_at(entries, zone, now) >= max(depth, 1) {
-      deep.count(jam => jam.covers(zone, now)) == 1
-    }
+    if queue_at(entries, zone, now) >= depth { deep.count(jam => jam.covers(zone, now)) == 1 }
   } by {
-    if queue_at(entries, zone, now) >= max(depth, 1) { deep_jams_are_kept(found, zone, now, depth) }
+    if queue_at(entries, zone, now) >= depth { deep_jams_are_kept(found, zone, now, depth) }
   }
 }
 

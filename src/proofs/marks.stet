@@ -58,7 +58,7 @@ proof fn the_peak_follows_the_frames(entries: [Entry], zone: Int, now: Int) {
   )
 }
 
-proof fn a_deep_jam_has_a_band(jam: Jam, entries: [Entry], zone: Int, depth: Int, now: Int) {
+proof fn a_deep_jam_has_a_band(jam: Jam, entries: [Entry], zone: Int, depth: Count, now: Int) {
   require is_log(entries), is_due_a_band(jam, entries, zone, depth, now)
   require every then in jam.start..=now { queue_at(entries, zone, then) > 0 }
   decreases now - jam.start
@@ -71,8 +71,8 @@ proof fn a_deep_jam_has_a_band(jam: Jam, entries: [Entry], zone: Int, depth: Int
   }
 }
 
-proof fn a_band_has_a_jam(listed: [Jam], entries: [Entry], zone: Size, depth: Int, now: Millis) {
-  require is_log(entries), peak_at(entries, zone, now) >= depth >= 1
+proof fn a_band_has_a_jam(listed: [Jam], entries: [Entry], zone: Size, depth: Count, now: Millis) {
+  require is_log(entries), peak_at(entries, zone, now) >= depth
   require every jam in listed {
     if jam.end is some(end) { queue_at(entries, jam.zone, end) == 0 }
   }
