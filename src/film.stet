@@ -96,7 +96,8 @@ pub fn Film.new(take entries: List<Entry>, zone_count: Size, settings: Settings)
     fails :nothing_to_draw
   }
 
-  (first, last) = first_and_last_drawn(entries, zone_count)
+  // An entry that's never drawn mustn't move the film's start or end either.
+  (first, last) = replay.first_and_last_drawn(entries, zone_count)
   start = settings.from else first?.time else fail NoFilm.nothing_to_draw
   timing = Timing { start, rate: settings.rate }
   last_frame = if settings.to is some(end) {
@@ -151,21 +152,6 @@ fn look(zone: Zone, timing: Timing, fade: FadeFrames, mark_depth: Count?, frame:
     is_held: zone.is_held,
     is_marked: mark_depth is some(depth) and zone.is_in_jam(depth),
   }
-}
-
-// An entry that's never drawn mustn't move the film's start or end either.
-fn first_and_last_drawn(entries: [Entry], zone_count: Size) -> (Entry?, Entry?) {
-  claim result == (drawn_entries(entries).first(), drawn_entries(entries).last())
-
-  var first: Entry? = none, last: Entry? = none
-  for at, fault in replay.faults(entries, zone_count) {
-    if fault?.is_drawn else true {
-      first = first else entries[at]
-      last = entries[at]
-    }
-  }
-
-  (first, last)
 }
 
 // Unless a window or a jam's end leaves it out, each entry that's drawn has its frame, and so has

@@ -106,9 +106,25 @@ pub fn drawn(entries: [Entry], zone_count: Size) -> List<Entry> {
   claim result == drawn_entries(entries)
 
   var kept = List<Entry>()
-  for at, fault in faults(entries, zone_count) {
-    if fault?.is_drawn else true { kept.push(entries[at]) }
-  }
-
+  for_each_drawn(entries, zone_count, entry => kept.push(entry))
   kept
+}
+
+// The ends of `drawn`, without its copy of what may be millions of entries.
+pub fn first_and_last_drawn(entries: [Entry], zone_count: Size) -> (Entry?, Entry?) {
+  claim result == (drawn_entries(entries).first(), drawn_entries(entries).last())
+
+  var first: Entry? = none, last: Entry? = none
+  for_each_drawn(entries, zone_count, entry => {
+    first = first else entry
+    last = entry
+  })
+
+  (first, last)
+}
+
+fn for_each_drawn(entries: [Entry], zone_count: Size, visit: fn(Entry)) {
+  for at, fault in faults(entries, zone_count) {
+    if fault?.is_drawn else true { visit(entries[at]) }
+  }
 }
