@@ -4,59 +4,21 @@
 // This is the only module that reads or writes anything.
 import cli
 import io
-import printf
 import system
-import time
 import unix { FileInfo }
+import ./command_line { Options }
 import ./count { Count }
-import ./film { Film, NoFilm, Settings, TooLong }
-import ./floor { Scale }
-import ./glow { FadeFrames }
+import ./failure { Failure }
+import ./film { Film, NoFilm, TooLong }
+import ./frame_names { frame_name, is_frame_name }
 import ./jams { Jam }
 import ./listing
+import ./messages
 import ./picture { Painter }
 import ./plan { Plan }
 import ./reports
 import ./text_file { TextFile }
-import ./timing { Millis }
-import ./zone_log { Entry, Misprint, ZoneLog }
-
-type FramesPerSecond = Decimal(3) where 0 < it <= 1000, "must be from 0.001 to 1000"
-
-// Replays a traffic controller's zone log as numbered PPM frames.
-data Options {
-  plan: cli.File,
-  log: cli.File,
-  out: cli.File?,              // the folder for the frames (required for a film)
-  fps: FramesPerSecond = 10,   // frames for each second of the log
-  fade: FadeFrames = 10,       // frames that a released zone takes to go dark
-  from: Text?,                 // the first frame's time, written as in the log
-  to: Text?,                   // the time at which to stop
-  max_frames: Count = 10_000,  // refuse a film that has more frames than this
-  scale: Scale?,               // pixels across each cell of the plan
-  replace: Bool,               // remove an earlier film's frames from the folder
-  list_jams: Count?,           // print the N worst jams, and make no film
-  jam: Count?,                 // film the jam that has this number in the list
-  mark_jams: Bool,             // put a magenta band in each zone that's in a jam
-  depth: Count = 3,            // the queue that a jam has to reach
-}
-  where out is not none or list_jams is not none, "--out is needed",
-    list_jams is none or not mark_jams, "--list-jams can't be used with --mark-jams",
-    list_jams is none or out is none and not replace and jam is none,
-    "--list-jams can't be used with --out, --replace or --jam"
-
-Options is cli.Cli {
-  plan as "PLAN", log as "LOG", out as "-o --out FOLDER", from as "--from TIME", to as "--to TIME"
-}
-
-type Failure = bad_input(Text) | write_failed(Text)
-
-fn time_option(name: Str, value: Text?) -> Millis? {
-  word = try value
-  stamp =
-    zone_log.parse_stamp(word) else fail Failure.bad_input("{name}: {Misprint.bad_time.message}")
-  stamp.time
-}
+import ./zone_log { Entry, ZoneLog }
 
 // Whether it was package.stet's limits that denied a call, and not a file's permissions. Call
 // `FileInfo.forget_causes` before the call.
@@ -97,13 +59,6 @@ fn print_reports(log_name: cli.File, log: ZoneLog, floor_plan: Plan) -> Bool {
   for report in reported { io.print_error("{log_name.text()}: {report.text(log.file)}") }
 
   not reported.is_empty()
-}
-
-fn frame_name(frame: Int) -> Text { "frame_{frame.zero_pad(6)}.ppm" }
-
-fn is_frame_name(name: Str) -> Bool {
-  name.trim_prefix("frame_").trim_suffix(".ppm").parse_digits(10) is some(frame)
-    and name == frame_name(frame)
 }
 
 // The frames left from a longer film would play on as if they were part of this one.
@@ -212,7 +167,7 @@ fn write_film(
   // This comes first, so that there's time to stop a film that would fill the disk. The film is
   // still wanted if nobody can read it, as after `| head`.
   heading = jam_line.map(line => "{line}\n") else ""
-  io.write_stdout("{heading}{summary(film, painter)}\n") catch e {
+  io.write_stdout("{heading}{messages.summary(film, painter)}\n") catch e {
     Log.line("zone-film: the summary wasn't printed: {e}")
   }
 
@@ -221,30 +176,6 @@ fn write_film(
     ppm = painter.draw(film.scene(frame)).ppm()
     folder.save(frame_name(frame), ppm, durable: false)
   }
-}
-
-fn summary(film: Film, painter: Painter) -> Text {
-  (width, height) = painter.size()
-  each_size = printf.format_size(width * height * 3, :decimal)
-  "{film.frame_count.with_noun("frame", "frames")} of {width}x{height} pixels, {each_size} each"
-}
-
-// Nothing can tell which stamp is wrong, so it points to those that set the film's length.
-fn too_long_message(wanted: TooLong, limit: Count, jam_line: Text?) -> Text {
-  frames = wanted.frame_count.with_noun("frame", "frames")
-  var message = "the film would have {frames}, and the limit is {limit.with_commas()}."
-  if jam_line is some(line) {
-    message.add(" Its jam is {line}.")
-  } else {
-    if wanted.first is some(entry) { message.add(" Its first entry is {line_and_time(entry)}.") }
-    if wanted.last is some(entry) { message.add(" Its last entry is {line_and_time(entry)}.") }
-  }
-
-  message + " Narrow it with --from and --to, or raise --max-frames."
-}
-
-fn line_and_time(entry: Entry) -> Text {
-  "line {entry.line_number}, at {time.format_ms(Moment.from_ms(entry.time))}"
 }
 
 // Returns whether any of the log's lines were reported.
@@ -281,8 +212,7 @@ fn run(options: Options) -> Bool {
 }
 
 fn list_jams(options: Options, most: Count) -> Bool {
-  from = time_option("--from", options.from)
-  to = time_option("--to", options.to)
+  (from, to) = options.window()
   if from is some(first) and to is some(last) and last < first {
     fail Failure.bad_input("--to is before --from")
   }
@@ -310,15 +240,7 @@ fn find_jam(number: Count, entries: [Entry], zone_count: Size, depth: Count) -> 
 fn make_film(options: Options) -> Bool {
   out = options.out else panic("a run that lists no jams has --out")
   destination = Destination(out.path())
-  var settings = Settings {
-    rate: options.fps.units,
-    fade: options.fade,
-    max_frames: options.max_frames,
-    from: time_option("--from", options.from),
-    to: time_option("--to", options.to),
-    mark_depth: if options.mark_jams { options.depth } else { none },
-  }
-
+  var settings = options.film_settings()
   floor_plan = read_plan(options)
   scale = options.scale else picture.fitting_scale(floor_plan)
   painter = Painter.new(floor_plan, scale, has_jam_key: options.mark_jams) catch _ {
@@ -339,7 +261,7 @@ fn make_film(options: Options) -> Bool {
   var movie = Film.new(log.entries, floor_plan.zones.size, settings) catch e {
     fail Failure.bad_input(match e {
       NoFilm(reason) => reason.message
-      TooLong(wanted) => too_long_message(wanted, options.max_frames, jam_line)
+      TooLong(wanted) => messages.too_long(wanted, options.max_frames, jam_line)
     })
   }
 

@@ -73,12 +73,3 @@ pub fn expect_to_show(image: Image, zone: Rect, name: Str, look: Look) {
   labels = image.text(zone, palette.ink).bytes.filter(byte => byte.is_letter() or byte.is_digit())
   expect labels == (if look.queue > 0 { "{name}{look.queue}" } else { "{name}" }).bytes
 }
-
-test "a long film's frames each keep a name of their own" {
-  expect [999, 1000, 123_456, 1_000_000].map(frame_name)
-    == ["frame_000999.ppm", "frame_001000.ppm", "frame_123456.ppm", "frame_1000000.ppm"]
-}
-
-test "a window's time rounds up, as a stamp does" {
-  expect time_option("--from", "1970-01-01T00:00:01.3991Z") == 1400
-}
