@@ -27,8 +27,7 @@ pub data Options {
   mark_jams: Bool,             // put a magenta band in each zone that's in a jam
   depth: Count = 3,            // the queue that a jam has to reach
 }
-  where out is not none or list_jams is not none, "--out is needed",
-    list_jams is none or not mark_jams, "--list-jams can't be used with --mark-jams",
+  where list_jams is none or not mark_jams, "--list-jams can't be used with --mark-jams",
     list_jams is none or out is none and not replace and jam is none,
     "--list-jams can't be used with --out, --replace or --jam"
 

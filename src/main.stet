@@ -20,43 +20,38 @@ import ./reports
 import ./text_file { TextFile }
 import ./zone_log { Entry, ZoneLog }
 
-// Whether it was package.stet's limits that denied a call, and not a file's permissions. Call
-// `FileInfo.forget_causes` before the call.
-fn is_refused_by_limits(error: io.Error) -> Bool {
-  error.reason is :denied and FileInfo.take_cause(:denied) is none
-}
+// A call can be denied by a file's permissions or by package.stet's limits, with the same error.
+type FileFailure { error: io.Error, is_refused_by_limits: Bool }
 
-fn read_input(path: Path, out: cli.File?) -> List<u8> {
-  FileInfo.forget_causes()
-  io.reader(path).read_all() catch e {
-    // The limits list both inputs, but let no link lead out of a folder that may be edited.
-    if out is some(folder) and is_refused_by_limits(e) {
-      fail Failure.bad_input(
-        "\"{path}\" can't be read, since it's reached by a link inside the --out folder. "
-          + "Put the film in a subfolder, such as \"{folder.text().trim_end_chars("/")}/film\"."
-      )
-    }
-
-    fail Failure.bad_input("{e}")
+// Makes a call on files, and finds out which of the two it was if that's denied.
+fn with_cause<T>(call: fn() -> T fails io.Error) -> T {
+  FileInfo.forget_causes()  // An older failure could be taken for this one's cause.
+  call() catch error {
+    is_refused_by_limits = error.reason is :denied and FileInfo.take_cause(:denied) is none
+    fail FileFailure { error, is_refused_by_limits }
   }
 }
 
-fn read_plan(options: Options) -> Plan {
-  file = TextFile(read_input(options.plan.path(), options.out))
+fn read_text_file(path: Path) -> TextFile {
+  contents = with_cause(() => io.reader(path).read_all()) catch e {
+    if e.is_refused_by_limits { fail Failure.refused_input(path, e.error) }
+    fail Failure.bad_input("{e.error}")
+  }
+
+  TextFile(contents)
+}
+
+fn read_plan(source: cli.File) -> Plan {
+  file = read_text_file(source.path())
   plan.parse(file) catch e {
-    fail Failure.bad_input("{options.plan.text()}: line {e.line_number}: {e.mistake.message}")
+    fail Failure.bad_input("{source.text()}: line {e.line_number}: {e.mistake.message}")
   }
-}
-
-fn read_log(options: Options, floor_plan: Plan) -> ZoneLog {
-  file = TextFile(read_input(options.log.path(), options.out))
-  zone_log.parse(file, floor_plan)
 }
 
 // Returns whether there were any.
-fn print_reports(log_name: cli.File, log: ZoneLog, floor_plan: Plan) -> Bool {
+fn print_reports(source: cli.File, log: ZoneLog, floor_plan: Plan) -> Bool {
   reported = reports.list(log, floor_plan.zones.size)
-  for report in reported { io.print_error("{log_name.text()}: {report.text(log.file)}") }
+  for report in reported { io.print_error("{source.text()}: {report.text(log.file)}") }
 
   not reported.is_empty()
 }
@@ -100,16 +95,15 @@ fn Destination.new(path: Path) -> Destination {
 fn Destination.open_or_create(take self) -> io.Folder {
   if take @existing is some(folder) { return folder }
 
-  FileInfo.forget_causes()
-  io.Folder.open_or_create(@path) catch e {
+  with_cause(() => io.Folder.open_or_create(@path)) catch e {
     // The limits refuse a path whose `..` can't be followed, since they can't tell where it leads.
-    if (e.reason is :missing or is_refused_by_limits(e)) and has_folder_before_dots(@path) {
+    if (e.error.reason is :missing or e.is_refused_by_limits) and has_folder_before_dots(@path) {
       fail Failure.write_failed(
         "the film is incomplete: \"{@path}\": the folder before `..` has to exist"
       )
     }
 
-    fail e
+    fail e.error
   }
 }
 
@@ -208,7 +202,10 @@ fn run(options: Options) -> Bool {
   // So a listing changes no file.
   claim if options.list_jams is not none { write_film never called }
 
-  if options.list_jams is some(most) { list_jams(options, most) } else { make_film(options) }
+  if options.list_jams is some(most) { return list_jams(options, most) }
+
+  out = options.out else fail Failure.bad_input("--out is needed (see --help)")
+  make_film(options, Destination(out.path()))
 }
 
 fn list_jams(options: Options, most: Count) -> Bool {
@@ -217,8 +214,8 @@ fn list_jams(options: Options, most: Count) -> Bool {
     fail Failure.bad_input("--to is before --from")
   }
 
-  floor_plan = read_plan(options)
-  log = read_log(options, floor_plan)
+  floor_plan = read_plan(options.plan)
+  log = zone_log.parse(read_text_file(options.log.path()), floor_plan)
   has_reports = print_reports(options.log, log, floor_plan)
   ranked = jams.ranked(log.entries, floor_plan.zones.size, options.depth)
   io.write_stdout(listing.text(ranked, most, from, to, floor_plan, log.file)) catch e {
@@ -237,11 +234,9 @@ fn find_jam(number: Count, entries: [Entry], zone_count: Size, depth: Count) -> 
   )
 }
 
-fn make_film(options: Options) -> Bool {
-  out = options.out else panic("a run that lists no jams has --out")
-  destination = Destination(out.path())
+fn make_film(options: Options, take destination: Destination) -> Bool {
   var settings = options.film_settings()
-  floor_plan = read_plan(options)
+  floor_plan = read_plan(options.plan)
   scale = options.scale else picture.fitting_scale(floor_plan)
   painter = Painter.new(floor_plan, scale, has_jam_key: options.mark_jams) catch _ {
     fail Failure.bad_input(
@@ -249,7 +244,7 @@ fn make_film(options: Options) -> Bool {
     )
   }
 
-  log = read_log(options, floor_plan)
+  log = zone_log.parse(read_text_file(options.log.path()), floor_plan)
   has_reports = print_reports(options.log, log, floor_plan)
   var jam_line: Text? = none
   if options.jam is some(number) {
@@ -281,6 +276,8 @@ fn main() -> u8 {
   has_reports = run(options) catch failure {
     return match failure {
       :bad_input(message) => report_error(2, message)
+      :refused_input(path, error) =>
+        report_error(2, messages.refused_input(path, error, options.out))
       :write_failed(message) => report_error(3, message)
     }
   }

@@ -1,4 +1,6 @@
 // Words what the command says about a film. listing.stet words jams, and reports.stet faulty lines.
+import cli
+import io
 import printf
 import time
 import ./count { Count }
@@ -28,4 +30,11 @@ pub fn too_long(wanted: TooLong, limit: Count, jam_line: Text?) -> Text {
 
 fn line_and_time(entry: Entry) -> Text {
   "line {entry.line_number}, at {time.format_ms(Moment.from_ms(entry.time))}"
+}
+
+// The limits list both inputs, but let no link lead out of a folder that may be edited.
+pub fn refused_input(path: Path, error: io.Error, out: cli.File?) -> Text {
+  folder = out else return "{error}"
+  "\"{path}\" can't be read, since it's reached by a link inside the --out folder. "
+    + "Put the film in a subfolder, such as \"{folder.text().trim_end_chars("/")}/film\"."
 }
