@@ -24,6 +24,9 @@ import ./zone_log { Entry, ZoneLog }
 part files/causes, files/destination, files/inputs, files/saving
 
 fn main() -> u8 {
+  // So the claims of `run` cover all that the program does to files.
+  claim never uses files except [run]
+
   options = cli.read<Options>("zone-film") catch e { return cli.report(e) }
   has_reports = run(options) catch failure {
     return match failure {
