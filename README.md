@@ -126,10 +126,13 @@ cart's name may be short in a list, and any later lines are missing.
 ## What's proved
 These hold for any log, in runs that don't panic. What they say of a frame is proved of the numbers that
 it's drawn from: each zone's queue, held state, glow level and whether it's marked. A *drawn* entry is
-any but a release of a zone that nobody holds, or a hold with no cart waiting. src/rules.stet and
-src/marks.stet have the rules about a whole log.
+any but a release of a zone that nobody holds, or a hold with no cart waiting.
 
-**Time**
+Each heading names the files in src/ that state its rules. A file that ends in `_rules.stet` has only
+proofs, and the others claim a rule at the top of the function that keeps it, or just after. src/proofs/
+has the steps of the longer proofs.
+
+**Time** (timing.stet, replay.stet and film.stet)
 - A frame shows just the entries stamped at or before its time, and all of those.
 - A later millisecond never gets an earlier frame. Its frame is the first whose time isn't before it.
 - An ordinary film starts at `--from` or its first drawn entry, and ends at `--to` or `--fade` frames
@@ -138,7 +141,7 @@ src/marks.stet have the rules about a whole log.
   their true number. For an ordinary film, it also has the first drawn entry unless `--from` is given,
   and the last unless `--to` is.
 
-**Zones**
+**Zones** (frame_rules.stet, and glow.stet for which of two glows is dimmer)
 - A release frees its zone from its own frame until the next hold.
 - A reservation lights its zone until the next release. From the frame of that release, the glow is
   above zero for exactly `--fade` frames, and is then zero until the zone is reserved again.
@@ -149,7 +152,7 @@ src/marks.stet have the rules about a whole log.
   that start in the same millisecond, the one from the longer queue is never dimmer.
 - A queue is its drawn reservations less its drawn holds, and is never below zero.
 
-**Jams**
+**Jams** (jams.stet for the list, and jam_rules.stet for the last two rules)
 - A jam's zone has no queue just before its start, or when it clears. At each millisecond in between it
   has carts waiting, never more than the peak, and at some millisecond it has that peak.
 - Waited is that queue summed over the jam's milliseconds, up to the last drawn entry if it's open.
@@ -158,11 +161,13 @@ src/marks.stet have the rules about a whole log.
 - An entry that isn't drawn changes no jam, nor which hold blocked it.
 - A jam's film has the frame times and the fade of the ordinary film with the same start. It ends
   `--fade` frames after the clearing, or where that film does if the jam is open or `--to` is given.
+
+**Bands** (band_rules.stet, and main.stet for the options)
 - With `--mark-jams`, a zone is marked just when one of its jams in the whole log, at that `--depth`, has
   reached the depth and hasn't cleared. So a marked zone has a cart waiting, and a queue at the depth is
   always marked. Without it, no zone is marked.
 
-**Lines and reports**
+**Lines and reports** (zone_log.stet and reports.stet, and frame_rules.stet for the last rule)
 - Each line but a blank or a comment becomes one entry or is listed as unreadable, with its own
   number. An entry has the action and the zone that its line names, and a line with a valid time,
   action and zone is only refused if it may be cut short. Entries are played in order of their
@@ -176,7 +181,7 @@ src/marks.stet have the rules about a whole log.
   gets one more. Nothing else gets one.
 - Striking out the entries that aren't drawn changes no frame, nor where the film starts or ends.
 
-**Files**
+**Files** (main.stet and files/saving.stet)
 - Before any frame is saved, there's one write to standard error for each report. That `--list-jams`
   prints the reports too is only tested.
 - The nth file that's saved is the picture drawn from frame n's numbers. Saving a film either saves every

@@ -1,8 +1,10 @@
 // Finds the times when carts were waiting for a zone, and ranks them.
 import time
 import ./count { Count }
-import ./replay { drawn_entries, fits_in_memory, logged_by, state_after, state_at }
-import ./rules { is_log, striking_out_keeps_earlier_states }
+import ./replay {
+  drawn_entries, fits_in_memory, is_log, logged_by, state_after, state_at,
+  striking_out_keeps_earlier_states,
+}
 import ./timing { Millis }
 import ./zone { Zone }
 import ./zone_log { Entry, is_in_order }

@@ -2,6 +2,8 @@
 import ./zone { Fault, Zone }
 import ./zone_log { Entry, is_in_order }
 
+part proofs/replay
+
 pub type Replay {
   pub readonly entries: List<Entry>,
   pub readonly zones: List<Zone>,
@@ -41,6 +43,9 @@ pub spec fn logged_by(entries: [Entry], time: Int) -> Int {
 
 // Every List does, but a proof's lists have no limit, and could overflow a queue.
 pub spec fn fits_in_memory(entries: [Entry]) -> Bool { entries.size <= 1 << 56 }
+
+// All that `zone_log.parse` can return meets this.
+pub spec fn is_log(entries: [Entry]) -> Bool { is_in_order(entries) and fits_in_memory(entries) }
 
 // All entries are drawn, but for a release of a zone that nobody holds and a hold with no cart
 // waiting.

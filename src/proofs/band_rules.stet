@@ -1,5 +1,5 @@
-// The inductions behind marks.stet.
-part of marks
+// The inductions behind band_rules.stet.
+part of band_rules
 
 spec fn peak_at(entries: [Entry], zone: Int, now: Int) -> Int {
   state_at(entries, zone, now).peak()

@@ -1,18 +1,17 @@
-// The rules of NOTES.md, proved of a whole log and all of its frames. `Film.scene` is proved to
-// show each zone's `state_at` the frame's time, and that state's `level`.
-import ./count { Count }
+// Proves what a whole log's frames show of a zone: its queue, its held state and its glow.
+// `Film.scene` is proved to show each zone's `state_at` the frame's time, and that state's `level`.
+// README.md says where the other rules are, under "What's proved".
 import ./film { Settings, span }
 import ./glow { FadeFrames, level }
-import ./jams { Jam }
-import ./replay { drawn_entries, fits_in_memory, is_drawn, logged_by, state_after, state_at }
+import ./replay {
+  drawn_entries, fits_in_memory, is_drawn, is_log, logged_by, state_after, state_at,
+  striking_out_keeps_earlier_states, striking_out_twice_is_once,
+}
 import ./timing { Timing, frames_never_go_backwards }
 import ./zone { Action }
-import ./zone_log { Entry, is_in_order }
+import ./zone_log { Entry }
 
-part proofs/rules
-
-// All that `zone_log.parse` can return meets this.
-pub spec fn is_log(entries: [Entry]) -> Bool { is_in_order(entries) and fits_in_memory(entries) }
+part proofs/frame_rules
 
 // Whether the entry at `at` is this action on this zone, and isn't one that's never drawn.
 pub spec fn happens(entries: [Entry], at: Int, action: Action, zone: Int) -> Bool {
@@ -185,38 +184,4 @@ pub proof fn a_queue_is_its_reservations_less_its_holds(entries: [Entry], zone: 
 
 pub spec fn tally(entries: [Entry], action: Action, zone: Int) -> Int {
   entries.count(entry => entry.action == action and entry.zone == zone)
-}
-
-pub proof fn faulty_entries_change_no_jam(
-  one: [Entry],
-  other: [Entry],
-  zone_count: Size,
-  depth: Count,
-) {
-  require is_in_order(one), is_in_order(other), max(one.size, other.size) <= Size.max_items()
-  require drawn_entries(one) == drawn_entries(other)
-
-  claim if jams.ranked(one, zone_count, depth) returns first {
-    if jams.ranked(other, zone_count, depth) returns second { first == second }
-  }
-}
-
-// A scene depends only on the log, the timing and the fade, so these films differ only in length.
-pub proof fn a_jams_film_is_the_ordinary_one_until_it_clears(
-  entries: [Entry],
-  given: Settings,
-  jam: Jam,
-) {
-  require is_log(entries), drawn_entries(entries).size > 0, given.cleared is none
-
-  claim given.for_jam(jam).fade == given.fade and given.for_jam(jam).max_frames == given.max_frames
-  claim span(entries, given.for_jam(jam)) is some(film)
-    and span(entries, Settings { ..given, from: given.from else jam.start }) is some(usual)
-    and film.timing == usual.timing
-    and film.last_frame
-      == if given.to is none and jam.end is some(end) {
-        usual.timing.frame_of(end) + given.fade
-      } else {
-        usual.last_frame
-      }
 }

@@ -1,14 +1,14 @@
-// The rules about bands, proved of a whole log. `Film.scene` is proved to mark a zone just when its
-// `state_at` the frame's time `is_in_jam`.
+// Proves which zones `--mark-jams` gives a band, in all of a log's frames. `Film.scene` is proved
+// to mark a zone just when its `state_at` the frame's time `is_in_jam`, and floor.stet draws the
+// band.
 import time
 import ./count { Count }
 import ./jams { Jam, queue_at }
-import ./replay { logged_by, state_after, state_at }
-import ./rules { is_log }
+import ./replay { is_log, logged_by, state_after, state_at }
 import ./timing { Millis }
 import ./zone_log { Entry, is_in_order }
 
-part proofs/marks
+part proofs/band_rules
 
 // The jam is this zone's, hasn't cleared, and has reached the depth by now.
 pub spec fn is_due_a_band(jam: Jam, entries: [Entry], zone: Int, depth: Count, now: Int) -> Bool {
