@@ -22,6 +22,7 @@ pub fn Rect.at(left: Int, top: Int, width: Int, height: Int) -> Rect {
 
 pub fn Rect.width(self) -> Int { @right - @left }
 pub fn Rect.height(self) -> Int { @bottom - @top }
+pub fn Rect.shorter_side(self) -> Int { min(@width(), @height()) }
 
 // A negative margin makes it larger.
 pub fn Rect.inset(self, margin: Int) -> Rect {

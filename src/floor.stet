@@ -54,6 +54,7 @@ pub fn draw_zones(edit canvas: Canvas, layout: Layout, plan: Plan, looks: [Look]
     rect = layout.place(zone.area)
     draw_glow(edit canvas, rect, looks[index].glow)
     draw_outline(edit canvas, rect, looks[index])
+    if looks[index].is_marked { draw_band(edit canvas, rect, looks[index]) }
     draw_labels(edit canvas, rect, zone.name, looks[index].queue)
   }
 }
@@ -86,7 +87,7 @@ fn brightened(channel: u8, light: u8, share: F32) -> u8 {
 
 // The middle has the level's own color, and the rim is a little dimmer.
 fn draw_glow(edit canvas: Canvas, rect: Rect, level: Level) {
-  rim = min(rect.width(), rect.height()) / 4
+  rim = rect.shorter_side() / 4
   for depth in 0..rim {
     share = mix(0.75, 1, smoothstep(0, F32(rim), F32(depth)))
     dimmed = u8((F32(level) * share).ceil().to_int_clamped(0, 255))
@@ -96,23 +97,33 @@ fn draw_glow(edit canvas: Canvas, rect: Rect, level: Level) {
   canvas.fill(rect.inset(rim), palette.glow(level))
 }
 
-// The outline shows who has the zone, whatever its glow is doing. A jam's band goes just inside it.
+// The outline shows who has the zone, whatever its glow is doing.
 pub fn draw_outline(edit canvas: Canvas, rect: Rect, look: Look) {
-  side = min(rect.width(), rect.height())
-  bold = if side < 32 { 2 } else { 3 }
-  thickness = if look.is_held { bold } else if look.queue > 0 { bold - 1 } else { 1 }
+  thickness = outline_thickness(rect, look)
   if look.is_held {
     canvas.outline(rect, thickness, palette.held)
   } else if look.queue > 0 {
-    canvas.outline(rect, thickness, palette.reserved, dash: bold * 2)
+    canvas.outline(rect, thickness, palette.reserved, dash: bold_thickness(rect) * 2)
   } else {
     canvas.outline(rect, thickness, palette.free)
   }
+}
 
+// A jam's band goes just inside the outline, so that both can be seen.
+fn draw_band(edit canvas: Canvas, rect: Rect, look: Look) {
   // A bold band would cover the middle of the smallest zones.
-  if look.is_marked {
-    canvas.outline(rect.inset(thickness), if side < 16 { 1 } else { bold }, palette.jam)
-  }
+  thickness = if rect.shorter_side() < 16 { 1 } else { bold_thickness(rect) }
+  canvas.outline(rect.inset(outline_thickness(rect, look)), thickness, palette.jam)
+}
+
+fn outline_thickness(rect: Rect, look: Look) -> Int {
+  bold = bold_thickness(rect)
+  if look.is_held { bold } else if look.queue > 0 { bold - 1 } else { 1 }
+}
+
+// A small zone has thinner lines, to leave room for its glow.
+fn bold_thickness(rect: Rect) -> Int {
+  if rect.shorter_side() < 32 { 2 } else { 3 }
 }
 
 // The queue goes along the bottom, and the name at the top. A label that doesn't fit is left out,

@@ -15,6 +15,10 @@ const bar_height = 40
 const margin = 16
 const min_width = 480  // The clock and the legend need this much.
 
+// The samples in the legend and the key are squares, centered in their bar's height.
+const swatch_side = 18
+const swatch_gap = 6  // between a swatch and its word
+
 pub type TooLarge {}
 
 // It never changes, so nothing carries over from one frame to the next.
@@ -62,22 +66,22 @@ table Sample | queue: Int | is_held: Bool {
 
 fn draw_legend(edit canvas: Canvas, bar_top: Int) {
   size = caption_size(canvas)
-  top = bar_top + (bar_height - font.height * size) / 2
+  top = centered(bar_top, font.height * size)
   var left = margin
   for sample in Sample.all {
-    swatch = Rect.at(left, bar_top + 11, 18, 18)
+    swatch = swatch_at(left, bar_top)
     floor.draw_outline(edit canvas, swatch, Look {
       glow: 0,
       queue: sample.queue,
       is_held: sample.is_held,
     })
 
-    left = draw_word(edit canvas, sample.name, swatch.right + 6, top, size) + 10 * size
+    left = draw_word(edit canvas, sample.name, swatch.right + swatch_gap, top, size) + 10 * size
   }
 
   left = draw_word(edit canvas, "glow by carts waiting", left + 4 * size, top, size) + 4 * size
   for queue in [0, 1, 2, 4, 8, 16] {
-    swatch = Rect.at(left, bar_top + 11, 18 * size, 18)
+    swatch = swatch_at(left, bar_top, width: swatch_side * size)
     canvas.fill(swatch, palette.glow(glow.queue_level(queue)))
     count_left = left + (swatch.width() - font.width("{queue}", size)) / 2
     floor.draw_label(edit canvas, "{queue}", count_left, top, size)
@@ -89,9 +93,16 @@ fn draw_legend(edit canvas: Canvas, bar_top: Int) {
 fn draw_jam_key(edit canvas: Canvas) {
   size = caption_size(canvas)
   left = canvas.width - margin - font.width("jam", size)
-  canvas.outline(Rect.at(left - 24, 11, 18, 18), 2, palette.jam)
-  _ = draw_word(edit canvas, "jam", left, (bar_height - font.height * size) / 2, size)
+  canvas.outline(swatch_at(left - swatch_gap - swatch_side, 0), 2, palette.jam)
+  _ = draw_word(edit canvas, "jam", left, centered(0, font.height * size), size)
 }
+
+fn swatch_at(left: Int, bar_top: Int, width: Int = swatch_side) -> Rect {
+  Rect.at(left, centered(bar_top, swatch_side), width, swatch_side)
+}
+
+// The top of something this tall, in the middle of a bar.
+fn centered(bar_top: Int, height: Int) -> Int { bar_top + (bar_height - height) / 2 }
 
 fn caption_size(canvas: Canvas) -> Int {
   if canvas.width >= 2 * min_width { 2 } else { 1 }
