@@ -2,8 +2,8 @@
 import shading { mix, smoothstep, vec2 }
 import ./canvas { Canvas, Color, Rect }
 import ./film { Look }
-import ./font
 import ./glow { Level }
+import ./labels { draw_labels }
 import ./palette
 import ./plan { Area, Plan }
 
@@ -124,59 +124,4 @@ fn outline_thickness(rect: Rect, look: Look) -> Int {
 // A small zone has thinner lines, to leave room for its glow.
 fn bold_thickness(rect: Rect) -> Int {
   if rect.shorter_side() < 32 { 2 } else { 3 }
-}
-
-// The queue goes along the bottom, and the name at the top. A label that doesn't fit is left out,
-// since part of one, such as the A1 of A12, would mislead.
-fn draw_labels(edit canvas: Canvas, zone: Rect, name: Str, queue: Int) {
-  var room = zone.inset(if min(zone.width(), zone.height()) < 48 { 4 } else { 7 })
-  count = "{queue}"
-  size = if room.height() >= 34 and room.width() >= max(48, font.width(count, 2)) { 2 } else { 1 }
-  line_height = font.height * size
-  if room.height() < line_height { return }
-
-  if queue > 0 and font.width(count, size) <= room.width() {
-    left = room.right - font.width(count, size)
-    top = room.bottom - line_height
-    draw_label(edit canvas, count, left, top, size)
-    if room.height() < 2 * line_height + 2 {
-      room.right = left - 4
-    } else {
-      draw_carts(edit canvas, Rect { ..room, top, right: left - 2 }, queue, size)
-    }
-  }
-
-  // A bare number is always a count.
-  title = if name.bytes.all(byte => byte.is_digit()) { "#{name}" } else { "{name}" }
-  if [size, 1].first_where(each => font.width(title, each) <= room.width()) is some(fitting) {
-    draw_label(edit canvas, title, room.left, room.top, fitting)
-  }
-}
-
-// A dark edge keeps the text readable on the brightest glow.
-pub fn draw_label(edit canvas: Canvas, text: Str, left: Int, top: Int, size: Int) {
-  for (x, y) in [(-1, 0), (1, 0), (0, -1), (0, 1), (1, 1)] {
-    font.draw(edit canvas, text, left + x, top + y, size, palette.panel)
-  }
-
-  font.draw(edit canvas, text, left, top, size, palette.ink)
-}
-
-// One box for each waiting cart. If they don't all fit they merge into a bar, since a reviewer
-// would count the boxes that did. A short bar is left out, since it looks like a minus sign.
-fn draw_carts(edit canvas: Canvas, row: Rect, queue: Int, size: Int) {
-  pitch = 5 * size
-  room_for = row.width() / pitch
-  if queue <= room_for {
-    for cart in 0..queue {
-      draw_box(edit canvas, Rect.at(row.left + cart * pitch, row.top, 4 * size, row.height()))
-    }
-  } else if room_for >= 3 {
-    draw_box(edit canvas, row.inset(size))
-  }
-}
-
-fn draw_box(edit canvas: Canvas, box: Rect) {
-  canvas.fill(box, palette.panel)
-  canvas.fill(box.inset(1), palette.ink)
 }

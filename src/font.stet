@@ -3,7 +3,7 @@ import ./canvas { Canvas, Color, Rect }
 
 pub const height = 7
 const glyph_width = 5
-const advance = glyph_width + 1
+pub const advance = glyph_width + 1
 
 // The sheet has these characters in this order, in bands of `per_band`.
 const characters = "ABCDEFGHIJKLMNOPQRSTUVWXYZ0123456789-_.:/+? #"

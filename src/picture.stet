@@ -5,6 +5,7 @@ import ./film { Look, Scene }
 import ./floor { Layout, Scale }
 import ./font
 import ./glow
+import ./labels
 import ./palette
 import ./plan { Plan }
 
@@ -84,7 +85,7 @@ fn draw_legend(edit canvas: Canvas, bar_top: Int) {
     swatch = swatch_at(left, bar_top, width: swatch_side * size)
     canvas.fill(swatch, palette.glow(glow.queue_level(queue)))
     count_left = left + (swatch.width() - font.width("{queue}", size)) / 2
-    floor.draw_label(edit canvas, "{queue}", count_left, top, size)
+    labels.draw_label(edit canvas, "{queue}", count_left, top, size)
     left = swatch.right
   }
 }
