@@ -42,7 +42,6 @@ These are the ones that neither SPEC.md nor README.md gives.
 - Entries before `--from` still count, and faulty lines outside the window are still reported.
 
 **A film's length**
-- Frame n's time is the start plus n / fps seconds, rounded down to a millisecond. The clock is in UTC.
 - A log with no drawn entry can't be filmed, unless both `--from` and `--to` are given.
 - A film that would end after the year 9999 is refused. If it's over `--max-frames` too, that's the
   reason given, since it points to a line.
@@ -65,7 +64,6 @@ These are the ones that neither SPEC.md nor README.md gives.
   and otherwise 3. A label that meets it is drawn on top.
 
 **The folder**
-- A folder that already has frames is refused. `--replace` first removes them, and nothing else.
 - `--replace` is refused if the plan or the log is one of the frames that it would remove.
 - A run begins with the folder that `--out` names when it starts. If there's none yet, it's the one that
   the run makes or finds once it has read the log. A second run on the same folder waits for the first.
